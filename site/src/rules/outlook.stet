@@ -1,0 +1,44 @@
+// An outlook is all that a driver knows at an exit. The dashboard shows it to the player, and it's
+// the only thing that the rival is given.
+import ./road { Habit, Sighting, Stars, most_stars, thickest_haze, worst_habit }
+
+pub data Outlook {
+  // This counts the exit that the driver is at.
+  exits_left: Int,
+  film: Int,
+  stops_left: Int,
+  sighting: Sighting,
+
+  // The owner's habit, once the driver has stopped at one of their attractions.
+  habit: Habit?,
+
+  // The truth, which the driver has only while parked at the attraction.
+  stars: Stars?,
+}
+
+pub data StarRange { low: Int, high: Int }
+
+pub fn StarRange.has(self, stars: Int) -> Bool { @low <= stars <= @high }
+
+// The ratings that could look like this through the haze.
+pub fn range_by_looks(sighting: Sighting) -> StarRange {
+  StarRange {
+    low: max(sighting.looks - thickest_haze, 1),
+    high: min(sighting.looks + thickest_haze, most_stars),
+  }
+}
+
+// The ratings that this billboard could be an exaggeration of.
+pub fn range_by_billboard(sighting: Sighting, habit: Habit?) -> StarRange {
+  StarRange {
+    low: max(sighting.boast - (habit else worst_habit), 1),
+    high: min(sighting.boast - (habit else 0), most_stars),
+  }
+}
+
+// The ratings that fit both clues.
+pub fn Outlook.range(self) -> StarRange {
+  looks = range_by_looks(@sighting)
+  billboard = range_by_billboard(@sighting, @habit)
+  StarRange { low: max(looks.low, billboard.low), high: min(looks.high, billboard.high) }
+}
