@@ -8,7 +8,7 @@ pub const most_stars = 10
 pub const worst_habit = 6
 
 // From the highway, an attraction looks up to this many stars better or worse than it is.
-pub const thickest_haze = 2
+pub const thickest_haze = 3
 
 pub type RoadNumber = Int where 1 <= it <= 99_999
 

@@ -13,7 +13,7 @@ test "every kind, rating, habit and haze turns up at the first exit of some road
   roads = List.filled_by(300, i => deal(i + 1))
   expect Set.of(roads.map(road => road.attractions[0].kind)).size == 20
   expect Set.of(roads.map(road => road.attractions[0].stars)).size == 10
-  expect Set.of(roads.map(road => road.attractions[0].haze)).size == 5
+  expect Set.of(roads.map(road => road.attractions[0].haze)).size == 7
   expect Set.of(roads.map(road => road.habit(:earl))).size == 7
 }
 

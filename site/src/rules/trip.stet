@@ -7,7 +7,7 @@ import ./road { Exit, Habit, Road, Sighting, Stars, exit_count }
 pub const exposures = 6
 
 // If stopping were free, nobody would need to judge a billboard.
-pub const most_stops = 9
+pub const most_stops = 8
 
 // The first two are made on the highway, and the others while parked at an attraction.
 pub type Move = drive_past | pull_in | take_photo | leave
@@ -39,6 +39,8 @@ pub type Trip {
 pub fn Trip.new(take road: Road) -> Trip {
   Trip { road, exit: 0, is_parked: false, film: exposures, stops: [], album: [] }
 }
+
+pub fn Trip.is_on(self, road: Road) -> Bool { @road == road }
 
 pub fn Trip.stops_left(self) -> Int { most_stops - @stops.size }
 
