@@ -1,0 +1,49 @@
+// Where things are along the highway. A position is in the scenery's own yards from the start,
+// which are far longer than real ones, so that a mile goes by in a moment.
+import ../rules/road { exit_count, road_miles }
+import ./drawing { smooth_step }
+
+const yards_per_mile = 120.0
+pub const road_end = F64(road_miles) * yards_per_mile + 200.0
+
+// How far the side road swings out from the highway.
+pub const detour_width = 22.0
+
+// These are measured from the point where the car waits for the driver to choose.
+pub const billboard_offset = 36.0
+pub const exit_sign_offset = 44.0
+pub const parking_offset = 60.0
+pub const attraction_offset = 100.0
+pub const merge_offset = 170.0
+
+// Nothing at an exit is drawn from further off than this, so the next one can't be seen while the
+// driver is still choosing or parked.
+pub const sight_distance = 230.0
+
+pub fn choosing_point(exit: Int) -> F64 { (2.0 + 2.5 * F64(exit)) * yards_per_mile }
+
+pub fn mile_at(position: F64) -> F64 { min(position / yards_per_mile, F64(road_miles)) }
+
+pub fn day_at(position: F64) -> F64 { position / road_end }
+
+// How far out the side road of this exit is, from 0 on the highway to 1 at the attraction.
+pub fn detour_at(exit: Int, position: F64) -> F64 {
+  along = position - choosing_point(exit)
+  smooth_step(12.0, parking_offset, along) - smooth_step(110.0, merge_offset, along)
+}
+
+// The exits that have something in view.
+pub fn exits_near(position: F64) -> List<Int> {
+  List
+    .filled_by(exit_count, exit => exit)
+    .filter(exit => -sight_distance < position - choosing_point(exit) < merge_offset)
+}
+
+test "while the driver chooses or is parked, no other exit is in view" {
+  exit = each(0..exit_count)
+  expect exits_near(choosing_point(exit)) == [exit]
+  expect exits_near(choosing_point(exit) + parking_offset) == [exit]
+}
+
+expect exits_near(0.0).is_empty() and exits_near(road_end).is_empty()
+expect mile_at(choosing_point(15)) == 39.5 and mile_at(road_end) == 40.0
