@@ -1,18 +1,15 @@
-import browser
-import ./art/drawing { sharp_pen }
+import ./art/route
 import ./art/scene { Scene }
-
-fn animate(canvas: HTMLCanvasElement) {
-  loop {
-    now = await Window.next_frame()
-    pen = sharp_pen(canvas) else return
-    shown = Scene { position: 0.0, is_moving: false, seconds: now / 1000.0 }
-    scene.draw(pen, F64(canvas.client_width), F64(canvas.client_height), shown)
-  }
-}
+import ./art/site { sites_near }
+import ./rules/road { deal }
+import ./rules/trip { Trip, exposures }
+import ./views/windshield { Windshield }
 
 view Page() {
+  position = route.choosing_point(0)
+  sites = sites_near(position, deal(66), Trip(deal(66)))
+
   <main class="stage">
-    <canvas role="img" aria-label="A desert highway" on.mount={await animate(element)}></canvas>
+    <Windshield shown={Scene { position, sites, film: exposures }} label="A desert highway"/>
   </main>
 }

@@ -30,8 +30,8 @@ pub fn Camera.project(self, position: F64, across: F64) -> Spot {
 // Sets the pen to the camera's units, on a canvas of this size. As `turn` goes from 0 to 1, the
 // view swings right to face an attraction, and a narrow screen zooms in on it.
 pub fn aim(pen: Pen, width: F64, height: F64, turn: F64) -> Frame {
-  scale = min(width / lerp(860.0, 620.0, turn), height / 520.0)
-  left = -width / scale / 2.0 + 190.0 * turn
+  scale = min(width / lerp(850.0, 660.0, turn), height / 520.0)
+  left = -width / scale / 2.0 + lerp(-35.0, 205.0, turn)
   bottom = 195.0 + (height / scale - 520.0) * 0.3
   top = bottom - height / scale
   pen.scale(scale, scale)

@@ -3,7 +3,7 @@ import browser
 import ./drawing { Pen, box, cream, disc, fill, ink, oval, sign_font, stroke, write }
 
 // It's 140 units wide, and stands on the origin. `lean` is positive in a right turn.
-pub fn draw(pen: Pen, bounce: F64, lean: F64, is_braking: Bool) {
+pub fn draw(pen: Pen, bounce: F64, lean: F64, is_braking: Bool, film: Int) {
   oval(pen, "#21142455", 0, 0, 80, 8)
   box(pen, ink, -60, -22, 22, 24, radius: 5)
   box(pen, ink, 38, -22, 22, 24, radius: 5)
@@ -12,7 +12,7 @@ pub fn draw(pen: Pen, bounce: F64, lean: F64, is_braking: Bool) {
   pen.transform(1, 0, -lean, 1, 0, 0)
   draw_luggage(pen)
   draw_cabin(pen)
-  draw_tailgate(pen, is_braking)
+  draw_tailgate(pen, is_braking, film)
   pen.restore()
 }
 
@@ -33,7 +33,7 @@ fn draw_cabin(pen: Pen) {
   fill(pen, "#ffffff40", "M2-88h14l-16 29h-14z")
 }
 
-fn draw_tailgate(pen: Pen, is_braking: Bool) {
+fn draw_tailgate(pen: Pen, is_braking: Bool, film: Int) {
   box(pen, "#1f9a98", -68, -58, 136, 42, radius: 9)
   box(pen, "#e9c48a", -47, -52, 94, 26, radius: 3)
   box(pen, "#a8622f", -44, -49, 88, 20, radius: 2)
@@ -44,5 +44,5 @@ fn draw_tailgate(pen: Pen, is_braking: Bool) {
 
   box(pen, "#e4e6e8", -71, -22, 142, 9, radius: 4.5)
   box(pen, cream, -18, -34, 36, 15, radius: 2)
-  write(pen, "6 LEFT", ink, "bold 9px {sign_font}", 0, -26)
+  write(pen, "{film} LEFT", ink, "bold 9px {sign_font}", 0, -26)
 }

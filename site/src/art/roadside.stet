@@ -1,5 +1,6 @@
 // The cacti, rocks and telephone poles that line the highway.
 import ./drawing { Pen, fill, lerp, oval, scatter, stroke }
+import ./route
 
 pub type Scrub = saguaro | prickly_pear | boulder | sagebrush | pole
 
@@ -21,7 +22,7 @@ fn planting(index: Int) -> Planting {
 
   // Nothing grows on a side road, or where it would hide a billboard or an attraction.
   is_left = index % 2 == 0
-  clearance = if is_left { 24.0 } else { 56.0 }
+  clearance = if is_left { 24.0 } else if route.is_open_country(position) { 10.0 } else { 58.0 }
   distance = clearance + 70.0 * scatter(index, 6).powi(2)
   is_verge = index % 6 == 0
   Planting {

@@ -1,6 +1,6 @@
 // Where things are along the highway. A position is in the scenery's own yards from the start,
 // which are far longer than real ones, so that a mile goes by in a moment.
-import ../rules/road { exit_count, road_miles }
+import ../rules/road { Exit, all_exits, exit_count, road_miles }
 import ./drawing { smooth_step }
 
 const yards_per_mile = 120.0
@@ -29,14 +29,23 @@ pub fn day_at(position: F64) -> F64 { position / road_end }
 // How far out the side road of this exit is, from 0 on the highway to 1 at the attraction.
 pub fn detour_at(exit: Int, position: F64) -> F64 {
   along = position - choosing_point(exit)
-  smooth_step(12.0, parking_offset, along) - smooth_step(110.0, merge_offset, along)
+  smooth_step(16.0, 72.0, along) - smooth_step(110.0, merge_offset, along)
+}
+
+// How far the camera has turned to face the attraction, if the driver has taken this exit.
+pub fn turn_at(exit: Int, position: F64) -> F64 {
+  along = position - choosing_point(exit)
+  smooth_step(0.0, parking_offset, along) - smooth_step(parking_offset, 140.0, along)
+}
+
+// Whether this point is clear of every exit's side road.
+pub fn is_open_country(position: F64) -> Bool {
+  (position - choosing_point(0)).floor_mod(choosing_point(1) - choosing_point(0)) > merge_offset
 }
 
 // The exits that have something in view.
-pub fn exits_near(position: F64) -> List<Int> {
-  List
-    .filled_by(exit_count, exit => exit)
-    .filter(exit => -sight_distance < position - choosing_point(exit) < merge_offset)
+pub fn exits_near(position: F64) -> List<Exit> {
+  all_exits.filter(exit => -sight_distance < position - choosing_point(exit) < merge_offset)
 }
 
 test "while the driver chooses or is parked, no other exit is in view" {

@@ -1,55 +1,125 @@
-// The view through the canvas: the desert, the highway and the car.
+// The view through the canvas: the desert, the highway, what stands beside it and the car.
 import browser
+import ../rules/road { mile_of }
+import ./attraction
 import ./backdrop
 import ./camera { Camera, nearest }
 import ./car
 import ./daylight { light_at }
-import ./highway
 import ./drawing { Pen, placed, smooth_step }
-import ./roadside
+import ./highway
+import ./roadside { Planting }
 import ./route
+import ./signs
+import ./site { Site }
 
-pub data Scene { position: F64, is_moving: Bool, seconds: F64 }
+pub data Scene { position: F64, sites: List<Site>, film: Int, is_moving: Bool = false }
+
+type Prop = scrub(Planting) | billboard(Site) | exit_sign(Site) | wonder(Site)
+
+// `yards` is the size of one of the prop's own units.
+data Placement { prop: Prop, position: F64, across: F64, yards: F64 }
 
 const car_distance = 15.5
 
-pub fn draw(pen: Pen, width: F64, height: F64, scene: Scene) {
+// Clouds drift and rays turn by `seconds`.
+pub fn draw(pen: Pen, width: F64, height: F64, scene: Scene, seconds: F64) {
   pen.save()
-  frame = camera.aim(pen, width, height, 0.0)
-  bend = 0.00022 * (scene.position / 170.0).sin()
-  view_from = Camera { position: scene.position, across: highway.lane_center, bend, frame }
-  day = route.day_at(scene.position)
-  backdrop.draw(pen, frame, day, scene.seconds)
-  highway.draw(pen, view_from, light_at(day))
-  for planting in reverse roadside.ahead_of(scene.position) {
-    stand(pen, view_from, planting.position, planting.across, planting.size / 10.0, () => {
-      roadside.draw(pen, planting.scrub)
-    })
+  turn = scene.over_stops(exit => route.turn_at(exit, scene.position))
+  eye = Camera {
+    position: scene.position,
+    across: scene.car_across(0.0),
+    bend: 0.00022 * (scene.position / 170.0).sin() * (1.0 - turn),
+    frame: camera.aim(pen, width, height, turn),
   }
 
-  draw_car(pen, view_from, scene)
+  day = route.day_at(scene.position)
+  backdrop.draw(pen, eye.frame, day, seconds)
+  highway.draw(pen, eye, light_at(day))
+  for placement in scene.placements().sorted_by(it => -it.position) {
+    draw_prop(pen, eye, placement, seconds)
+  }
+
+  draw_car(pen, eye, scene, seconds)
   pen.restore()
 }
 
-// Draws something that stands on the ground, with `yards` to each of its own units. It fades in
-// from the distance.
-fn stand(pen: Pen, from: Camera, position: F64, across: F64, yards: F64, draw_it: fn()) {
-  distance = position - from.position
+// Adds up an amount over the nearby exits that the driver has taken.
+fn Scene.over_stops(self, amount: fn(Int) -> F64) -> F64 {
+  var total = 0.0
+  for near in @sites {
+    if near.is_visited() { total += amount(near.exit) }
+  }
+
+  total
+}
+
+// How far right of the center line the car will be, this many yards from now.
+fn Scene.car_across(self, ahead: F64) -> F64 {
+  detour = @over_stops(exit => route.detour_at(exit, @position + car_distance + ahead))
+  highway.lane_center + route.detour_width * detour
+}
+
+fn Scene.placements(self) -> List<Placement> {
+  var all = roadside.ahead_of(@position).map(it => {
+    Placement { prop: :scrub(it), position: it.position, across: it.across, yards: it.size / 10.0 }
+  })
+
+  for near in @sites {
+    start = route.choosing_point(near.exit)
+    all.push(Placement {
+      prop: :billboard(near),
+      position: start + route.billboard_offset,
+      across: -12.8,
+      yards: 0.05,
+    })
+
+    all.push(Placement {
+      prop: :exit_sign(near),
+      position: start + route.exit_sign_offset,
+      across: 7.4,
+      yards: 0.05,
+    })
+
+    all.push(Placement {
+      prop: :wonder(near),
+      position: start + route.attraction_offset,
+      across: 39.0,
+      yards: 0.1,
+    })
+  }
+
+  all
+}
+
+fn draw_prop(pen: Pen, eye: Camera, placement: Placement, seconds: F64) {
+  distance = placement.position - eye.position
   if distance < nearest { return }
-  spot = from.project(position, across)
-  placed(pen, spot.x, spot.y, spot.scale * yards, () => {
-    pen.global_alpha = smooth_step(roadside.visible_distance, 220.0, distance)
-    draw_it()
+  spot = eye.project(placement.position, placement.across)
+  placed(pen, spot.x, spot.y, spot.scale * placement.yards, () => {
+    pen.global_alpha = match placement.prop {
+      :scrub(_) => smooth_step(roadside.visible_distance, 220.0, distance)
+      :billboard(near) | :exit_sign(near) | :wonder(near) => near.opacity(eye.position)
+    }
+
+    match placement.prop {
+      :scrub(planting) => roadside.draw(pen, planting.scrub)
+      :billboard(near) => signs.draw_billboard(pen, near.sighting)
+      :exit_sign(near) => signs.draw_exit_sign(pen, mile_of(near.exit))
+      :wonder(near) => attraction.draw(pen, near.appearance(eye.position), seconds)
+    }
   })
 }
 
-fn draw_car(pen: Pen, from: Camera, scene: Scene) {
-  bounce = if scene.is_moving {
-    (scene.position / 5.0).sin()
-  } else {
-    (scene.seconds * 22.0).sin() * 0.3
-  }
-
-  spot = from.project(from.position + car_distance, from.across)
-  placed(pen, spot.x, spot.y, 1.0, () => car.draw(pen, bounce, 0.0, not scene.is_moving))
+fn draw_car(pen: Pen, eye: Camera, scene: Scene, seconds: F64) {
+  bounce = if scene.is_moving { (scene.position / 5.0).sin() } else { (seconds * 22.0).sin() * 0.3 }
+  lean = if scene.is_moving { (scene.car_across(1.0) - eye.across) * 0.2 } else { 0.0 }
+  spot = eye.project(eye.position + car_distance, eye.across)
+  placed(
+    pen,
+    spot.x,
+    spot.y,
+    1.0,
+    () => car.draw(pen, bounce, lean, not scene.is_moving, scene.film),
+  )
 }

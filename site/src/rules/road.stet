@@ -30,6 +30,8 @@ pub data Sighting { kind: Kind, owner: Owner, boast: Boast, looks: Stars }
 pub data Road { attractions: List<Attraction>, habits: List<Habit> }
   where attractions.size == exit_count and habits.size == Owner.all.size
 
+pub const all_exits: List<Exit> = List.filled_by(exit_count, exit => Exit(exit))
+
 // The exits are two and a half miles apart, from mile 2 to mile 39.
 pub fn mile_of(exit: Exit) -> Int {
   claim 0 < result < road_miles

@@ -1,0 +1,37 @@
+// How one exit's attraction appears from each point on the road.
+import ../rules/road { Exit, Road, Sighting, Stars }
+import ../rules/trip { Trip }
+import ./attraction { Appearance }
+import ./drawing { lerp, smooth_step }
+import ./route
+
+// The scene is given the truth only where the driver has stopped, so it can't give anything away.
+pub data Site { exit: Exit, sighting: Sighting, stars: Stars? }
+
+const blur_from_highway = 0.35
+
+pub fn sites_near(position: F64, road: Road, trip: Trip) -> List<Site> {
+  route.exits_near(position).map(exit => {
+    Site { exit, sighting: road.sighting(exit), stars: trip.stars_seen(exit) }
+  })
+}
+
+pub fn Site.is_visited(self) -> Bool { @stars is not none }
+
+// It sharpens all the way to the exit, but is only clear from the end of the side road. On the way
+// there, it swells or shrinks from what it looked like to what it is.
+pub fn Site.appearance(self, position: F64) -> Appearance {
+  along = position - route.choosing_point(@exit)
+  hazy = lerp(1.0, blur_from_highway, smooth_step(-route.sight_distance, 0.0, along))
+  clarity = if @is_visited() { smooth_step(8.0, route.parking_offset - 4.0, along) } else { 0.0 }
+  looks = F64(@sighting.looks)
+  Appearance {
+    kind: @sighting.kind,
+    stars: lerp(looks, F64(@stars else @sighting.looks), clarity),
+    blur: hazy * (1.0 - clarity),
+  }
+}
+
+pub fn Site.opacity(self, position: F64) -> F64 {
+  smooth_step(-route.sight_distance, -90.0, position - route.choosing_point(@exit))
+}
