@@ -2,5 +2,18 @@
 
 @palette { color: #c8402f; gray: warm }
 
-.stage { height: 100dvh }
-.stage canvas { display: block; width: 100%; height: 100% }
+:root {
+  --ink: #33222b;
+  --faded-ink: #6f5a5c;
+  --cream: #fff6e0;
+  --gold: #ffd23a;
+  --font-heading: Rockwell, "Roboto Slab", Georgia, "DejaVu Serif", serif;
+  --font-size: 16px;
+
+  /* The page is a painted poster, which looks the same by day and by night. */
+  color-scheme: only light;
+}
+
+h1, h2, h3 { font-family: var(--font-heading) }
+body { background: var(--ink); color: var(--ink) }
+.windshield { position: absolute; inset: 0; width: 100%; height: 100%; max-width: none }

@@ -1,15 +1,9 @@
-import ./art/route
-import ./art/scene { Scene }
-import ./art/site { sites_near }
 import ./rules/road { deal }
-import ./rules/trip { Trip, exposures }
-import ./views/windshield { Windshield }
+import ./rules/trip { Trip }
+import ./views/drive { Drive }
+
+var current = Trip(deal(66))
 
 view Page() {
-  position = route.choosing_point(0)
-  sites = sites_near(position, deal(66), Trip(deal(66)))
-
-  <main class="stage">
-    <Windshield shown={Scene { position, sites, film: exposures }} label="A desert highway"/>
-  </main>
+  <Drive road={deal(66)} trip={@current} on.move={_ = @current.make(value)}/>
 }

@@ -1,11 +1,48 @@
 import test_tabs { css, open_tab, wait }
+import ./driver { choose, play, start_road_66 }
 
-test "the page shows a blue sky over a gray road" with test_tabs {
+with test_tabs
+
+test "an exit shows its billboard, its looks and the ratings that fit both" {
+  tab = start_road_66()
+  expect tab.texts(css(".exit-card header > *")) == ["Exit 2", "Colossal Duck", "15 more exits"]
+  expect tab.texts(css(".clue")) == [
+    "The Colonel says 8, and may add up to 6",
+    "It looks like 3, give or take 3",
+    "So it's 2 to 6 stars",
+  ]
+  lit = [1, 2, 3].map(row => tab.texts(css(".clues li:nth-child({row}) .possible")).join(""))
+  expect lit == ["2345678", "123456", "23456"]
+}
+
+test "a stop shows the truth, and gives the owner away at their next billboard" {
+  tab = start_road_66()
+  choose(tab, "Take the exit")
+  expect tab.is_visible("2 stars") and tab.count(css(".earned")) == 2
+  expect tab.is_visible("The Colonel says 8, and always adds 6.")
+  choose(tab, "Save the film")
+  expect tab.texts(css(".clue"))[0] == "The Colonel says 11, and always adds 6"
+  expect tab.texts(css(".clue"))[2] == "So it must be 5 stars"
+}
+
+test "nothing can be chosen, and the truth isn't told, until the car has arrived" {
+  tab = start_road_66()
+  tab.double_click("Drive past")
+  expect tab.is_visible("The Colossal Duck slips by, for good.") and tab.is_disabled("Drive past")
+  wait(2s)
+  expect tab.is_visible("Exit 4")
+  tab.double_click("Take the exit")
+  expect not tab.is_visible("5 stars")
+  wait(2s)
+  expect tab.is_visible("5 stars") and tab.is_enabled("Take the photo")
+}
+
+test "with motion, the car drives up to each exit and waits there" {
+  set_time_limit(2m)
   tab = open_tab("/")
-  tab.resize(1000, 520)
-  wait(100ms)
-  sky = tab.color_at(css("canvas"), 500.0, 5.0)
-  expect sky.b > sky.r + 50
-  asphalt = tab.color_at(css("canvas"), 500.0, 515.0)
-  expect asphalt.r < 110 and asphalt.b < 110
+  tab.set_frame_rate(5)
+  wait(1s)
+  expect tab.is_disabled("Drive past") and not tab.is_visible("Exit 2")
+  wait(5s)
+  expect tab.is_enabled("Drive past") and tab.is_visible("Exit 2")
 }

@@ -1,6 +1,7 @@
 // Where things are along the highway. A position is in the scenery's own yards from the start,
 // which are far longer than real ones, so that a mile goes by in a moment.
 import ../rules/road { Exit, all_exits, exit_count, road_miles }
+import ../rules/trip { Trip }
 import ./drawing { smooth_step }
 
 const yards_per_mile = 120.0
@@ -21,6 +22,12 @@ pub const merge_offset = 170.0
 pub const sight_distance = 230.0
 
 pub fn choosing_point(exit: Int) -> F64 { (2.0 + 2.5 * F64(exit)) * yards_per_mile }
+
+// Where the car has to get to before anything more can happen.
+pub fn destination(trip: Trip) -> F64 {
+  if trip.is_over() { return road_end }
+  choosing_point(trip.exit) + (if trip.is_parked { parking_offset } else { 0.0 })
+}
 
 pub fn mile_at(position: F64) -> F64 { min(position / yards_per_mile, F64(road_miles)) }
 

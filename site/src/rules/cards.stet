@@ -26,7 +26,7 @@ pub table Kind | title: Str          | pitch: Str {
 
 pub table Owner | title: Str     | color: Literal {
   earl          | "Big Earl"     | "#c8402f"
-  dot           | "Dot & Del"    | "#1d7a78"
+  dot           | "Diner Dot"    | "#1d7a78"
   colonel       | "The Colonel"  | "#2f4f96"
   velma         | "Madame Velma" | "#86398b"
   gus           | "Honest Gus"   | "#a35c0e"

@@ -1,0 +1,51 @@
+// Helpers for the page's tests, most of which drive road 66:
+//
+//   exit  attraction  owner (adds)  boast  looks  stars
+//    2    duck        Colonel (6)     8      3      2
+//    4    pineapple   Colonel        11      7      5
+//    7    peach       Velma (0)       7      7      7
+//    9    dinosaur    Velma           9      6      9
+//   12    chair       Dot (1)         9     10      8
+//   14    carhenge    Gus (4)        13     10      9
+//   17    flamingo    Dot             7      7      6
+//   19    whale       Earl (3)        4      1      1
+//   22    doughnut    Earl            9      6      6
+//   24    lobster     Colonel        16      8     10
+//   27    jackalope   Earl            5      1      2
+//   29    saucer      Gus             8      2      4
+//   32    rocket      Velma           5      8      5
+//   34    teapot      Velma           7      9      7
+//   37    twine       Colonel        16     10     10
+//   39    cone        Dot             5      1      4
+import test_tabs { BrowserTab, open_blank_tab, wait }
+
+// Without motion, the car gets everywhere in a second, and few frames are painted.
+pub fn open_still(address: Str) -> BrowserTab {
+  tab = open_blank_tab()
+  tab.set_reduced_motion(true)
+  tab.set_frame_rate(4)
+  tab.visit(address)
+  tab
+}
+
+// Leaves the car waiting at the first exit.
+pub fn start_road_66() -> BrowserTab {
+  tab = open_still("/")
+  wait(2s)
+  tab
+}
+
+pub fn choose(tab: BrowserTab, button: Str) {
+  tab.click(button)
+  wait(2s)
+}
+
+// There's a letter for each exit: "-" drives past, "s" stops without a photo, and "P" takes one.
+pub fn play(tab: BrowserTab, plan: Str) {
+  for step in plan.chars {
+    choose(tab, if step == '-' { "Drive past" } else { "Take the exit" })
+    if step != '-' {
+      choose(tab, if step == 'P' { "Take the photo" } else { "Save the film" })
+    }
+  }
+}

@@ -1,0 +1,90 @@
+// The screen for a trip that's under way. The trip changes as soon as a move is made, and the car
+// then catches up with it. No further move is taken until it has, so a double click makes only one.
+import ../art/drawing { lerp, smooth_step }
+import ../art/route
+import ../art/scene { Scene }
+import ../art/site { sites_near }
+import ../rules/road { Exit, Road, mile_of }
+import ../rules/trip { Move, Trip }
+import ../words
+import ./exit_card { Choices, Clues, Verdict }
+import ./windshield { Windshield, prefers_stillness }
+
+// The clues can be read from this far before the exit.
+const reading_distance = 110.0
+
+pub view Drive(road: Road, trip: Trip, on.move: Move) {
+  var position = if trip.exit == 0 and not trip.is_parked { 0.0 } else { route.destination(trip) }
+  live destination = route.destination(trip)
+  live has_arrived = @position == @destination
+  live is_ready = @has_arrived and not trip.is_over()
+
+  task travel {
+    restart on @destination
+    if @has_arrived { return }
+    if prefers_stillness() { await sleep(1s) } else { await glide(@position, @destination) }
+
+    @position = @destination
+  }
+
+  fn glide(from: F64, to: F64) {
+    duration = min(1.3 + (to - from).abs() / 190.0, 7.0)
+    var elapsed = 0.0, last_frame = await Window.next_frame()
+    while elapsed < duration {
+      @position = lerp(from, to, smooth_step(0.0, duration, elapsed))
+      now = await Window.next_frame()
+
+      // A hidden tab gets no frames, so a long gap counts as a short one.
+      elapsed += min(now - last_frame, 250.0) / 1000.0
+      last_frame = now
+    }
+  }
+
+  fn answer(is_yes: Bool) {
+    if @is_ready { on.move(move_for(trip.is_parked, is_yes)) }
+  }
+
+  <main class="drive">
+    <div class="stage">
+      <Windshield
+        shown={Scene {
+          position: @position,
+          sites: sites_near(@position, road, trip),
+          film: trip.film,
+          is_moving: not @has_arrived,
+        }}
+        label="A desert highway, seen from behind your car"
+      />
+    </div>
+    <div class="dashboard">
+      <section class="exit-card" aria-label="This exit">
+        <div class="news" role="status">
+          <News road={road} trip={trip} distance={@destination - @position}/>
+        </div>
+        <Choices is_parked={trip.is_parked} is_ready={@is_ready} on.answer={answer(value)}/>
+      </section>
+    </div>
+  </main>
+}
+
+table move_for(is_parked: Bool, is_yes: Bool) -> Move {
+  false | false => :drive_past
+  false | true  => :pull_in
+  true  | false => :leave
+  true  | true  => :take_photo
+}
+
+// `distance` is how far the car still has to go before the next choice.
+view News(road: Road, trip: Trip, distance: F64) {
+  if trip.outlook() is some(outlook) {
+    mile = mile_of(Exit(trip.exit))
+    match outlook.stars {
+      some(stars) if distance == 0.0 => <Verdict outlook={outlook} stars={stars} mile={mile}/>
+      some(_) => <p class="aside">"You pull off for a closer look…"</p>
+      none if distance < reading_distance => <Clues outlook={outlook} mile={mile}/>
+      none => <p class="aside">{words.farewell(road, trip)}</p>
+    }
+  } else {
+    <p class="aside">"{words.farewell(road, trip)} {words.why_it_ended(trip)}"</p>
+  }
+}

@@ -1,0 +1,58 @@
+// The sentences that the page builds from a trip.
+import ./rules/outlook { Outlook, StarRange }
+import ./rules/road { Exit, Road, Stars, thickest_haze, worst_habit }
+import ./rules/trip { Trip }
+
+pub fn stars_text(stars: Int) -> Text { stars.with_noun("star", "stars") }
+
+pub table review(stars: Stars) -> Str {
+  1  => "Even the vulture looks let down."
+  2  => "It was probably nice once."
+  3  => "Smaller than you'd pictured."
+  4  => "Well, it's certainly there."
+  5  => "Perfectly respectable."
+  6  => "Somebody loves this thing."
+  7  => "Now that's worth the detour."
+  8  => "The dog has stopped barking to look."
+  9  => "You take off your hat."
+  10 => "The eighth wonder of the world."
+}
+
+pub fn habit_text(habit: Int) -> Text {
+  if habit == 0 { "never fibs" } else { "always adds {habit}" }
+}
+
+pub fn billboard_clue(outlook: Outlook) -> Text {
+  boast = "{outlook.sighting.owner.title} says {outlook.sighting.boast}"
+  habit = outlook.habit else return "{boast}, and may add up to {worst_habit}"
+  "{boast}, and {habit_text(habit)}"
+}
+
+pub fn haze_clue(outlook: Outlook) -> Text {
+  "It looks like {outlook.sighting.looks}, give or take {thickest_haze}"
+}
+
+pub fn range_text(range: StarRange) -> Text {
+  if range.low == range.high { return "So it must be {stars_text(range.low)}" }
+  "So it's {range.low} to {range.high} stars"
+}
+
+pub fn exits_to_come(outlook: Outlook) -> Text {
+  if outlook.exits_left == 1 { return "Last exit!" }
+  (outlook.exits_left - 1).with_noun("more exit", "more exits")
+}
+
+// What has just become of the attraction that the car is leaving behind.
+pub fn farewell(road: Road, trip: Trip) -> Text {
+  exit = Exit.of(trip.exit - 1) else return "Six exposures, and forty miles to fill them."
+  title = road.sighting(exit).kind.title
+  if trip.album.has(exit) { return "Click! The {title} goes in the album." }
+  if trip.stops.has(exit) { return "You leave the {title} to the next tourist." }
+  "The {title} slips by, for good."
+}
+
+pub fn why_it_ended(trip: Trip) -> Str {
+  if trip.film == 0 { return "That was the last of the film." }
+  if trip.stops_left() == 0 { return "That was the last stop that you had gas for." }
+  "That was the last exit."
+}
