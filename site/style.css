@@ -17,3 +17,4 @@
 h1, h2, h3 { font-family: var(--font-heading) }
 body { background: var(--ink); color: var(--ink) }
 .windshield { position: absolute; inset: 0; width: 100%; height: 100%; max-width: none }
+.snapshot { display: block; width: 100%; height: auto }

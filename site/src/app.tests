@@ -46,3 +46,35 @@ test "with motion, the car drives up to each exit and waits there" {
   wait(5s)
   expect tab.is_enabled("Drive past") and tab.is_visible("Exit 2")
 }
+
+test "the dashboard counts photos, stars, stops and miles" {
+  tab = start_road_66()
+  expect tab.texts(css(".dashboard h3")) == ["6 photos left", "Gas for 8 stops"]
+  expect tab.texts(css(".score")) == ["0 stars"] and tab.count(css(".film li")) == 6
+  play(tab, "sP-P")
+  expect tab.texts(css(".dashboard h3")) == ["4 photos left", "Gas for 5 stops"]
+  expect tab.texts(css(".score")) == ["14 stars"] and tab.count(css(".gauge .full")) == 5
+  expect tab.texts(css(".exposed")) == ["5★", "9★"] and tab.count(css(".film li")) == 6
+  expect tab.is_visible("Mile 12 of 40")
+  expect ["passed", "stopped", "photographed"].map(it => tab.count(css(".marker.{it}")))
+    == [4, 3, 2]
+}
+
+test "the notebook has an owner's habit only once the car has parked at one of their attractions" {
+  tab = start_road_66()
+  play(tab, "s-")
+  tab.click("Take the exit")
+  habits = css(".notebook li > :last-child")
+  expect tab.texts(habits) == ["not met", "not met", "adds 6", "not met", "not met"]
+  wait(2s)
+  expect tab.texts(habits) == ["not met", "not met", "adds 6", "never fibs", "not met"]
+}
+
+test "a double click on the shutter uses one exposure" {
+  tab = start_road_66()
+  choose(tab, "Take the exit")
+  tab.double_click("Take the photo")
+  wait(2s)
+  expect tab.texts(css(".dashboard h3")) == ["5 photos left", "Gas for 7 stops"]
+  expect tab.is_visible("Exit 4")
+}

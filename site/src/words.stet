@@ -19,13 +19,13 @@ pub table review(stars: Stars) -> Str {
 }
 
 pub fn habit_text(habit: Int) -> Text {
-  if habit == 0 { "never fibs" } else { "always adds {habit}" }
+  if habit == 0 { "never fibs" } else { "adds {habit}" }
 }
 
 pub fn billboard_clue(outlook: Outlook) -> Text {
   boast = "{outlook.sighting.owner.title} says {outlook.sighting.boast}"
   habit = outlook.habit else return "{boast}, and may add up to {worst_habit}"
-  "{boast}, and {habit_text(habit)}"
+  if habit == 0 { "{boast}, and never fibs" } else { "{boast}, and always adds {habit}" }
 }
 
 pub fn haze_clue(outlook: Outlook) -> Text {

@@ -19,7 +19,7 @@ pub fn draw_behind(pen: Pen, stars: F64) {
     if stars > 5.5 { "#7fb069" } else { "#c99a62" },
     0,
     2,
-    lerp(70.0, 132.0, stars / 10.0),
+    min(80.0 + 8.0 * stars, 136.0),
     12,
   )
 }

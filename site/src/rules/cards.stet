@@ -24,10 +24,10 @@ pub table Kind | title: Str          | pitch: Str {
   carhenge     | "Sedan Stonehenge"  | "Parked by druids!"
 }
 
-pub table Owner | title: Str     | color: Literal {
-  earl          | "Big Earl"     | "#c8402f"
-  dot           | "Diner Dot"    | "#1d7a78"
-  colonel       | "The Colonel"  | "#2f4f96"
-  velma         | "Madame Velma" | "#86398b"
-  gus           | "Honest Gus"   | "#a35c0e"
+pub table Owner | title: Str    | color: Literal {
+  earl          | "Big Earl"    | "#c8402f"
+  dot           | "Diner Dot"   | "#1d7a78"
+  colonel       | "The Colonel" | "#2f4f96"
+  velma         | "Miss Velma"  | "#86398b"
+  gus           | "Honest Gus"  | "#a35c0e"
 }

@@ -3,7 +3,7 @@
 
 .dashboard {
   display: grid;
-  grid-template-columns: minmax(0, 17rem) minmax(0, 38rem) minmax(0, 17rem);
+  grid-template: "film card glovebox" / minmax(11rem, 16rem) minmax(0, 38rem) minmax(13rem, 16rem);
   justify-content: center;
   gap: 1rem 1.5rem;
   padding: 1rem;
@@ -14,7 +14,7 @@
 
 .exit-card {
   display: grid;
-  grid-area: 1 / 2;
+  grid-area: card;
   grid-template-rows: 1fr auto;
   gap: 0.6rem;
   padding: 0.8rem 1rem;
@@ -26,3 +26,23 @@
 /* Its height never changes, so the road and the buttons stay still. */
 .news { display: grid; align-content: space-around; gap: 0.4rem; height: 8.2rem }
 .aside { margin: 0; font: italic 1.2rem var(--font-heading); text-align: center }
+
+.glovebox { display: grid; grid-area: glovebox; align-content: center; gap: 0.6rem }
+.visor { position: absolute; inset: 0.7rem 0.7rem auto; display: flex; justify-content: center; gap: 0.5rem }
+
+.flash { position: absolute; inset: 0; background: white; opacity: 0; animation: flash 0.7s ease-out }
+@keyframes flash { from { opacity: 1 } }
+
+@media (max-width: 900px) {
+  .dashboard { grid-template: "card card" "film glovebox" / 1fr 1fr; gap: 0.6rem 1rem; padding: 0.6rem }
+  .glovebox { gap: 0.3rem }
+}
+
+@media (max-width: 560px) {
+  .dashboard { grid-template: "card" "film" "glovebox" / minmax(0, 1fr) }
+  .exit-card { padding: 0.6rem 0.7rem }
+  .news { height: 7.4rem }
+  .aside { font-size: 1.05rem }
+}
+
+@media (prefers-reduced-motion: reduce) { .flash { animation: none } }

@@ -8,6 +8,7 @@ import ../rules/road { Exit, Road, mile_of }
 import ../rules/trip { Move, Trip }
 import ../words
 import ./exit_card { Choices, Clues, Verdict }
+import ./instruments { FilmStrip, GasGauge, Notebook, Odometer }
 import ./windshield { Windshield, prefers_stillness }
 
 // The clues can be read from this far before the exit.
@@ -15,6 +16,11 @@ const reading_distance = 110.0
 
 pub view Drive(road: Road, trip: Trip, on.move: Move) {
   var position = if trip.exit == 0 and not trip.is_parked { 0.0 } else { route.destination(trip) }
+  var is_flashing = false
+
+  // The notebook follows this, so that it can't tell the truth before the car has parked.
+  var trip_on_arrival = trip
+
   live destination = route.destination(trip)
   live has_arrived = @position == @destination
   live is_ready = @has_arrived and not trip.is_over()
@@ -22,9 +28,12 @@ pub view Drive(road: Road, trip: Trip, on.move: Move) {
   task travel {
     restart on @destination
     if @has_arrived { return }
+    if @is_flashing { await sleep(700ms) }
+    @is_flashing = false
     if prefers_stillness() { await sleep(1s) } else { await glide(@position, @destination) }
 
     @position = @destination
+    @trip_on_arrival = trip
   }
 
   fn glide(from: F64, to: F64) {
@@ -41,7 +50,10 @@ pub view Drive(road: Road, trip: Trip, on.move: Move) {
   }
 
   fn answer(is_yes: Bool) {
-    if @is_ready { on.move(move_for(trip.is_parked, is_yes)) }
+    if not @is_ready { return }
+    move = move_for(trip.is_parked, is_yes)
+    @is_flashing = move == :take_photo
+    on.move(move)
   }
 
   <main class="drive">
@@ -55,6 +67,8 @@ pub view Drive(road: Road, trip: Trip, on.move: Move) {
         }}
         label="A desert highway, seen from behind your car"
       />
+      <div class="visor"><Odometer trip={trip} position={@position}/></div>
+      if @is_flashing { <div class="flash"></div> }
     </div>
     <div class="dashboard">
       <section class="exit-card" aria-label="This exit">
@@ -62,6 +76,11 @@ pub view Drive(road: Road, trip: Trip, on.move: Move) {
           <News road={road} trip={trip} distance={@destination - @position}/>
         </div>
         <Choices is_parked={trip.is_parked} is_ready={@is_ready} on.answer={answer(value)}/>
+      </section>
+      <FilmStrip road={road} trip={trip}/>
+      <section class="glovebox" aria-label="Gas and notebook">
+        <GasGauge stops_left={trip.stops_left()}/>
+        <Notebook trip={@trip_on_arrival}/>
       </section>
     </div>
   </main>
