@@ -18,3 +18,13 @@ h1, h2, h3 { font-family: var(--font-heading) }
 body { background: var(--ink); color: var(--ink) }
 .windshield { position: absolute; inset: 0; width: 100%; height: 100%; max-width: none }
 .snapshot { display: block; width: 100%; height: auto }
+
+.round {
+  flex: none;
+  width: 2.2rem;
+  min-height: 2.2rem;
+  padding: 0;
+  border-radius: 50%;
+  background: #33222bcc;
+  color: var(--cream);
+}

@@ -1,80 +1,82 @@
-import test_tabs { css, open_tab, wait }
-import ./driver { choose, play, start_road_66 }
+import test_tabs { css, wait }
+import ./driver { choose, open_still, play, start_road_66 }
 
 with test_tabs
 
-test "an exit shows its billboard, its looks and the ratings that fit both" {
-  tab = start_road_66()
-  expect tab.texts(css(".exit-card header > *")) == ["Exit 2", "Colossal Duck", "15 more exits"]
-  expect tab.texts(css(".clue")) == [
-    "The Colonel says 8, and may add up to 6",
-    "It looks like 3, give or take 3",
-    "So it's 2 to 6 stars",
-  ]
-  lit = [1, 2, 3].map(row => tab.texts(css(".clues li:nth-child({row}) .possible")).join(""))
-  expect lit == ["2345678", "123456", "23456"]
+test "each trip from the front page is on a new road, and is listed there" {
+  tab = open_still("/")
+  expect not tab.is_visible("Your latest trips")
+  choose(tab, "Hit the road")
+  first = tab.address()
+  expect tab.is_visible("Exit 2")
+  play(tab, "P")
+  tab.click("Front page")
+  choose(tab, "Hit the road")
+  expect tab.address() != first
+  tab.click("Front page")
+  expect tab.is_visible("Your latest trips")
+  expect tab.texts(css("nav a span"))
+    == ["Under way, with 6 photos left", "Under way, with 5 photos left"]
 }
 
-test "a stop shows the truth, and gives the owner away at their next billboard" {
-  tab = start_road_66()
-  choose(tab, "Take the exit")
-  expect tab.is_visible("2 stars") and tab.count(css(".earned")) == 2
-  expect tab.is_visible("The Colonel says 8, and always adds 6.")
-  choose(tab, "Save the film")
-  expect tab.texts(css(".clue"))[0] == "The Colonel says 11, and always adds 6"
-  expect tab.texts(css(".clue"))[2] == "So it must be 5 stars"
+test "a link to a road that doesn't exist says so" {
+  tab = open_still("/?road={each("0", "100000", "lobster", "-4")}")
+  expect tab.is_visible("That link names no road, so you'll get a new one.")
+  choose(tab, "Hit the road")
+  expect tab.is_visible("Exit 2")
 }
 
-test "nothing can be chosen, and the truth isn't told, until the car has arrived" {
+test "a reload doesn't turn back, even on the way to an exit" {
   tab = start_road_66()
-  tab.double_click("Drive past")
-  expect tab.is_visible("The Colossal Duck slips by, for good.") and tab.is_disabled("Drive past")
-  wait(2s)
-  expect tab.is_visible("Exit 4")
-  tab.double_click("Take the exit")
-  expect not tab.is_visible("5 stars")
-  wait(2s)
-  expect tab.is_visible("5 stars") and tab.is_enabled("Take the photo")
-}
-
-test "with motion, the car drives up to each exit and waits there" {
-  set_time_limit(2m)
-  tab = open_tab("/")
-  tab.set_frame_rate(5)
-  wait(1s)
-  expect tab.is_disabled("Drive past") and not tab.is_visible("Exit 2")
-  wait(5s)
-  expect tab.is_enabled("Drive past") and tab.is_visible("Exit 2")
-}
-
-test "the dashboard counts photos, stars, stops and miles" {
-  tab = start_road_66()
-  expect tab.texts(css(".dashboard h3")) == ["6 photos left", "Gas for 8 stops"]
-  expect tab.texts(css(".score")) == ["0 stars"] and tab.count(css(".film li")) == 6
-  play(tab, "sP-P")
-  expect tab.texts(css(".dashboard h3")) == ["4 photos left", "Gas for 5 stops"]
-  expect tab.texts(css(".score")) == ["14 stars"] and tab.count(css(".gauge .full")) == 5
-  expect tab.texts(css(".exposed")) == ["5★", "9★"] and tab.count(css(".film li")) == 6
-  expect tab.is_visible("Mile 12 of 40")
-  expect ["passed", "stopped", "photographed"].map(it => tab.count(css(".marker.{it}")))
-    == [4, 3, 2]
-}
-
-test "the notebook has an owner's habit only once the car has parked at one of their attractions" {
-  tab = start_road_66()
-  play(tab, "s-")
+  play(tab, "P")
+  tab.click("Drive past")
+  tab.reload()
+  expect tab.is_visible("Exit 7") and tab.is_visible("5 photos left")
   tab.click("Take the exit")
-  habits = css(".notebook li > :last-child")
-  expect tab.texts(habits) == ["not met", "not met", "adds 6", "not met", "not met"]
-  wait(2s)
-  expect tab.texts(habits) == ["not met", "not met", "adds 6", "never fibs", "not met"]
+  tab.reload()
+  expect tab.is_visible("7 stars") and tab.is_visible("Gas for 6 stops")
 }
 
-test "a double click on the shutter uses one exposure" {
+test "going back leaves the trip, which carries on from the same exit" {
   tab = start_road_66()
-  choose(tab, "Take the exit")
-  tab.double_click("Take the photo")
+  play(tab, "--")
+  tab.click("Front page")
+  tab.back()
+  expect tab.is_visible("Exit 7")
+  tab.click("Front page")
+  tab.click(css("nav a"))
+  expect tab.is_visible("Exit 7")
+}
+
+test "two tabs share one trip" {
+  first = start_road_66()
+  second = open_still("/?road=66")
   wait(2s)
-  expect tab.texts(css(".dashboard h3")) == ["5 photos left", "Gas for 7 stops"]
-  expect tab.is_visible("Exit 4")
+  play(first, "P")
+  play(second, "-")
+  expect first.is_visible("Exit 7") and second.is_visible("Exit 7")
+  expect second.is_visible("5 photos left")
+}
+
+test "a choice isn't carried over to another exit, if a second tab got there first" {
+  tab = start_road_66()
+  tab.store(:local, "logbook", `{"roads":[[66,["drive_past"]]]}`, is_heard: false)
+  choose(tab, "Take the exit")
+  expect tab.is_visible("Exit 4") and tab.is_visible("Gas for 8 stops")
+}
+
+test "the game can be played when nothing can be saved" {
+  tab = open_still("/?road=66")
+  tab.set_storage_full(true)
+  choose(tab, "Hit the road")
+  play(tab, "P-")
+  expect tab.is_visible("Exit 7") and tab.is_visible("5 photos left")
+}
+
+test "a damaged logbook is set aside" {
+  tab = start_road_66()
+  tab.store(:local, "logbook", `{"roads":[[66,["reverse"]]]}`)
+  tab.reload()
+  choose(tab, "Hit the road")
+  expect tab.is_visible("Exit 2")
 }

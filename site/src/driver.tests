@@ -30,7 +30,8 @@ pub fn open_still(address: Str) -> BrowserTab {
 
 // Leaves the car waiting at the first exit.
 pub fn start_road_66() -> BrowserTab {
-  tab = open_still("/")
+  tab = open_still("/?road=66")
+  tab.click("Hit the road")
   wait(2s)
   tab
 }

@@ -5,6 +5,8 @@ import ./rules/trip { Trip }
 
 pub fn stars_text(stars: Int) -> Text { stars.with_noun("star", "stars") }
 
+pub fn photos_text(photos: Int) -> Text { photos.with_noun("photo", "photos") }
+
 pub table review(stars: Stars) -> Str {
   1  => "Even the vulture looks let down."
   2  => "It was probably nice once."

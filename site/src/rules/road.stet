@@ -10,7 +10,9 @@ pub const worst_habit = 6
 // From the highway, an attraction looks up to this many stars better or worse than it is.
 pub const thickest_haze = 3
 
-pub type RoadNumber = Int where 1 <= it <= 99_999
+pub const road_count = 99_999
+
+pub type RoadNumber = Int where 1 <= it <= road_count
 
 // Exits are counted from 0 in the code. People see the mile that each is at.
 pub type Exit = Int where 0 <= it < exit_count

@@ -1,5 +1,6 @@
 // One driver's progress along a road. The player, the rival and the all-knowing driver each have a
 // Trip, so all three are held to the same rules.
+import json { Json }
 import ./cards { Owner }
 import ./outlook { Outlook }
 import ./road { Exit, Habit, Road, Sighting, Stars, exit_count }
@@ -11,6 +12,8 @@ pub const most_stops = 8
 
 // The first two are made on the highway, and the others while parked at an attraction.
 pub type Move = drive_past | pull_in | take_photo | leave
+
+pub Move is Json
 
 pub type Trip {
   road: Road,

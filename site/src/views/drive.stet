@@ -1,5 +1,6 @@
 // The screen for a trip that's under way. The trip changes as soon as a move is made, and the car
 // then catches up with it. No further move is taken until it has, so a double click makes only one.
+import icons { Icon }
 import ../art/drawing { lerp, smooth_step }
 import ../art/route
 import ../art/scene { Scene }
@@ -67,7 +68,10 @@ pub view Drive(road: Road, trip: Trip, on.move: Move) {
         }}
         label="A desert highway, seen from behind your car"
       />
-      <div class="visor"><Odometer trip={trip} position={@position}/></div>
+      <div class="visor">
+        <a class="button round" href="/" aria-label="Front page"><Icon name={icons.house}/></a>
+        <Odometer trip={trip} position={@position}/>
+      </div>
       if @is_flashing { <div class="flash"></div> }
     </div>
     <div class="dashboard">

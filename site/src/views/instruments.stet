@@ -5,13 +5,13 @@ import ../art/route
 import ../rules/cards { Owner }
 import ../rules/road { Road, all_exits, road_miles }
 import ../rules/trip { Trip, most_stops }
-import ../words { habit_text, stars_text }
+import ../words { habit_text, photos_text, stars_text }
 import ./snapshot { Snapshot }
 
 pub view FilmStrip(road: Road, trip: Trip) {
   <section class="film" aria-label="Film">
     <header>
-      <h3>"{trip.film.with_noun("photo", "photos")} left"</h3>
+      <h3>"{photos_text(trip.film)} left"</h3>
       <span class="score">{stars_text(trip.score())}</span>
     </header>
     <ol>

@@ -1,0 +1,81 @@
+import test_tabs { css, open_tab, wait }
+import ../driver { choose, play, start_road_66 }
+
+with test_tabs
+
+test "an exit shows its billboard, its looks and the ratings that fit both" {
+  tab = start_road_66()
+  expect tab.texts(css(".exit-card header > *")) == ["Exit 2", "Colossal Duck", "15 more exits"]
+  expect tab.texts(css(".clue")) == [
+    "The Colonel says 8, and may add up to 6",
+    "It looks like 3, give or take 3",
+    "So it's 2 to 6 stars",
+  ]
+  lit = [1, 2, 3].map(row => tab.texts(css(".clues li:nth-child({row}) .possible")).join(""))
+  expect lit == ["2345678", "123456", "23456"]
+}
+
+test "a stop shows the truth, and gives the owner away at their next billboard" {
+  tab = start_road_66()
+  choose(tab, "Take the exit")
+  expect tab.is_visible("2 stars") and tab.count(css(".earned")) == 2
+  expect tab.is_visible("The Colonel says 8, and always adds 6.")
+  choose(tab, "Save the film")
+  expect tab.texts(css(".clue"))[0] == "The Colonel says 11, and always adds 6"
+  expect tab.texts(css(".clue"))[2] == "So it must be 5 stars"
+}
+
+test "nothing can be chosen, and the truth isn't told, until the car has arrived" {
+  tab = start_road_66()
+  tab.double_click("Drive past")
+  expect tab.is_visible("The Colossal Duck slips by, for good.") and tab.is_disabled("Drive past")
+  wait(2s)
+  expect tab.is_visible("Exit 4")
+  tab.double_click("Take the exit")
+  expect not tab.is_visible("5 stars")
+  wait(2s)
+  expect tab.is_visible("5 stars") and tab.is_enabled("Take the photo")
+}
+
+test "with motion, the car drives up to each exit and waits there" {
+  set_time_limit(2m)
+  tab = open_tab("/?road=66")
+  tab.set_frame_rate(5)
+  tab.click("Hit the road")
+  wait(1s)
+  expect tab.is_disabled("Drive past") and not tab.is_visible("Exit 2")
+  wait(5s)
+  expect tab.is_enabled("Drive past") and tab.is_visible("Exit 2")
+}
+
+test "the dashboard counts photos, stars, stops and miles" {
+  tab = start_road_66()
+  expect tab.texts(css(".dashboard h3")) == ["6 photos left", "Gas for 8 stops"]
+  expect tab.texts(css(".score")) == ["0 stars"] and tab.count(css(".film li")) == 6
+  play(tab, "sP-P")
+  expect tab.texts(css(".dashboard h3")) == ["4 photos left", "Gas for 5 stops"]
+  expect tab.texts(css(".score")) == ["14 stars"] and tab.count(css(".gauge .full")) == 5
+  expect tab.texts(css(".exposed")) == ["5★", "9★"] and tab.count(css(".film li")) == 6
+  expect tab.is_visible("Mile 12 of 40")
+  expect ["passed", "stopped", "photographed"].map(it => tab.count(css(".marker.{it}")))
+    == [4, 3, 2]
+}
+
+test "the notebook has an owner's habit only once the car has parked at one of their attractions" {
+  tab = start_road_66()
+  play(tab, "s-")
+  tab.click("Take the exit")
+  habits = css(".notebook li > :last-child")
+  expect tab.texts(habits) == ["not met", "not met", "adds 6", "not met", "not met"]
+  wait(2s)
+  expect tab.texts(habits) == ["not met", "not met", "adds 6", "never fibs", "not met"]
+}
+
+test "a double click on the shutter uses one exposure" {
+  tab = start_road_66()
+  choose(tab, "Take the exit")
+  tab.double_click("Take the photo")
+  wait(2s)
+  expect tab.texts(css(".dashboard h3")) == ["5 photos left", "Gas for 7 stops"]
+  expect tab.is_visible("Exit 4")
+}

@@ -1,0 +1,65 @@
+.front { display: grid; grid-template-columns: minmax(0, 30rem) 1fr; min-height: 100dvh }
+.poster { position: relative; order: 1 }
+
+.pitch {
+  display: grid;
+  align-content: center;
+  gap: 1.4rem;
+  padding: 2rem 2.4rem;
+  border-right: 6px solid #1f9a98;
+  background: var(--cream);
+}
+
+h1 {
+  margin: 0 0 0.6rem;
+  color: #c8402f;
+  font-size: clamp(2.2rem, 5.4vw, 4.2rem);
+  font-weight: 800;
+  line-height: 0.98;
+  text-shadow: 0.05em 0.05em 0 var(--gold);
+}
+
+hgroup p { color: var(--ink); font: italic 1.2rem/1.35 var(--font-heading) }
+
+.how { display: grid; gap: 0.7rem; margin: 0; padding: 0; list-style: none; counter-reset: step }
+.how li { position: relative; margin: 0; padding-left: 2.4rem; line-height: 1.4 }
+
+.how li::before {
+  position: absolute;
+  left: 0;
+  width: 1.7rem;
+  border-radius: 0.4rem;
+  background: #17744a;
+  color: white;
+  font-weight: 700;
+  line-height: 1.7rem;
+  text-align: center;
+  content: counter(step);
+  counter-increment: step;
+}
+
+.start { display: grid; gap: 0.4rem; text-align: center }
+.start button { min-height: 3.3rem; font-size: 1.25rem; font-weight: 700 }
+.start p { margin: 0; color: var(--faded-ink) }
+
+nav { display: grid }
+h2 { margin: 0 0 0.3rem; font-size: 1rem }
+
+nav a {
+  display: flex;
+  justify-content: space-between;
+  gap: 1rem;
+  padding: 0.4rem 0;
+  border-top: 1px dashed #33222b44;
+  color: var(--ink);
+  font-size: 0.92rem;
+  text-decoration: none;
+}
+
+nav a:hover { color: #c8402f }
+
+@media (max-width: 800px) {
+  .front { grid-template: minmax(14rem, 1fr) auto / minmax(0, 1fr) }
+  .poster { order: 0 }
+  .pitch { gap: 1rem; padding: 1.2rem; border-top: 6px solid #1f9a98; border-right: 0 }
+}

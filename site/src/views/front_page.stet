@@ -1,0 +1,99 @@
+// The first screen, which explains the game and lists the trips so far.
+import ../art/route
+import ../art/scene { Scene }
+import ../art/site { Site }
+import ../rules/rival
+import ../rules/road { RoadNumber, Sighting, deal }
+import ../rules/trip { exposures, most_stops }
+import ../travels
+import ../words
+import ./windshield { Windshield }
+
+const trips_listed = 4
+
+// This lobster belongs to no road, so the picture gives nothing away.
+const poster = Scene {
+  position: route.choosing_point(1) + route.parking_offset,
+  sites: [
+    Site {
+      exit: 1,
+      sighting: Sighting { kind: :lobster, owner: :earl, boast: 13, looks: 10 },
+      stars: 10,
+    },
+  ],
+  film: exposures,
+}
+
+pub view FrontPage() {
+  <main class="front">
+    <div class="poster">
+      <Windshield shown={poster} label="A station wagon parked beside a giant lobster"/>
+    </div>
+    <div class="pitch">
+      <hgroup>
+        <h1>"Six Photos Left"</h1>
+        <p>"Forty miles of roadside wonders, and no turning back."</p>
+      </hgroup>
+      <HowToPlay/>
+      <Start/>
+      <PastTrips/>
+    </div>
+  </main>
+}
+
+view HowToPlay() {
+  <ol class="how">
+    <li>
+      <strong>"Doubt the billboard. "</strong>
+      "Attractions are worth 1 to 10 stars, and each owner pads that by the same amount every time."
+    </li>
+    <li>
+      <strong>"Pick your exits. "</strong>
+      "You see clearly only if you stop, and there's gas for {most_stops} stops."
+    </li>
+    <li>
+      <strong>"Spend six exposures. "</strong>
+      "Bring home more stars than sensible Aunt Prudence, who drives the same road."
+    </li>
+  </ol>
+}
+
+view Start() {
+  <div class="start">
+    if travels.road_number is some(number) {
+      <button class="primary" autofocus on.click={travels.set_out(number)}>"Hit the road"</button>
+      <p>"You've been sent down road {number}."</p>
+    } else {
+      <button class="primary" autofocus on.click={travels.set_out_on_new_road()}>
+        "Hit the road"
+      </button>
+      if travels.road_asked_for is not none {
+        <p>"That link names no road, so you'll get a new one."</p>
+      }
+    }
+  </div>
+}
+
+view PastTrips() {
+  live newest_first = travels.book.roads.keys().reversed()
+
+  if not @newest_first.is_empty() {
+    <nav aria-label="Your latest trips">
+      <h2>"Your latest trips"</h2>
+      for number in @newest_first[..min(@newest_first.size, trips_listed)] {
+        <a href="/?road={number}">
+          <strong>"Road {number}"</strong> <span>{summary(number)}</span>
+        </a>
+      }
+    </nav>
+  }
+}
+
+fn summary(number: RoadNumber) -> Text {
+  driven = travels.book.trip_on(number) else return ""
+  if not driven.is_over() {
+    return "Under way, with {words.photos_text(driven.film)} left"
+  }
+
+  "{words.stars_text(driven.score())} to Prudence's {rival.drive(deal(number)).score()}"
+}
