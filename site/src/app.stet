@@ -1,19 +1,34 @@
+import ./rules/results { Results }
 import ./rules/road { RoadNumber, deal }
-import ./rules/trip { Trip }
+import ./rules/trip { Move, replay }
 import ./travels
+import ./views/album { Album }
 import ./views/drive { Drive }
 import ./views/front_page { FrontPage }
 
 view Page() {
-  if travels.road_number is some(number) and travels.book.trip_on(number) is some(driven) {
-    <Journey key={number} number={number} trip={driven}/>
+  if travels.road_number is some(number) and travels.book.roads.get(number) is some(moves) {
+    <Journey key={number} number={number} moves={moves}/>
   } else {
     <FrontPage/>
   }
 }
 
-view Journey(number: RoadNumber, trip: Trip) {
+view Journey(number: RoadNumber, moves: List<Move>) {
   live dealt = deal(number)
+  live so_far = replay(@dealt, moves)
 
-  <Drive road={@dealt} trip={trip} on.move={travels.record(number, value)}/>
+  // After the last move, the car still has to drive to the end of the road.
+  var is_home = @so_far.is_over()
+
+  if @is_home and @so_far.is_over() {
+    <Album number={number} results={Results(@dealt, moves)}/>
+  } else {
+    <Drive
+      road={@dealt}
+      trip={@so_far}
+      on.move={travels.record(number, value)}
+      on.finish={@is_home = true}
+    />
+  }
 }

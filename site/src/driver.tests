@@ -17,7 +17,9 @@
 //   34    teapot      Velma           7      9      7
 //   37    twine       Colonel        16     10     10
 //   39    cone        Dot             5      1      4
+import json
 import test_tabs { BrowserTab, open_blank_tab, wait }
+import ./rules/trip { Move }
 
 // Without motion, the car gets everywhere in a second, and few frames are painted.
 pub fn open_still(address: Str) -> BrowserTab {
@@ -49,4 +51,25 @@ pub fn play(tab: BrowserTab, plan: Str) {
       choose(tab, if step == 'P' { "Take the photo" } else { "Save the film" })
     }
   }
+}
+
+pub fn moves_of(plan: Str) -> List<Move> {
+  var moves = List<Move>()
+  for step in plan.chars {
+    moves.push(if step == '-' { :drive_past } else { :pull_in })
+    if step != '-' {
+      moves.push(if step == 'P' { :take_photo } else { :leave })
+    }
+  }
+
+  moves
+}
+
+// Opens road 66 as if this plan had been driven on an earlier visit.
+pub fn reopen_road_66(plan: Str) -> BrowserTab {
+  tab = open_still("/")
+  tab.store(:local, "logbook", "\{\"roads\":[[66,{json.encode(moves_of(plan))}]]}")
+  tab.visit("/?road=66")
+  wait(1s)
+  tab
 }

@@ -1,6 +1,7 @@
 // The sentences that the page builds from a trip.
 import ./rules/outlook { Outlook, StarRange }
-import ./rules/road { Exit, Road, Stars, thickest_haze, worst_habit }
+import ./rules/results { Results }
+import ./rules/road { Exit, Road, Stars, all_exits, mile_of, thickest_haze, worst_habit }
 import ./rules/trip { Trip }
 
 pub fn stars_text(stars: Int) -> Text { stars.with_noun("star", "stars") }
@@ -57,4 +58,34 @@ pub fn why_it_ended(trip: Trip) -> Str {
   if trip.film == 0 { return "That was the last of the film." }
   if trip.stops_left() == 0 { return "That was the last stop that you had gas for." }
   "That was the last exit."
+}
+
+pub fn headline(results: Results) -> Text {
+  match results.standing() {
+    :perfect => "A perfect album!"
+    :ahead(lead) => "You beat Aunt Prudence by {stars_text(lead)}!"
+    :level => "A dead heat with Aunt Prudence"
+    :behind(gap) => "Aunt Prudence wins by {stars_text(gap)}"
+  }
+}
+
+// The one thing about this trip that's most worth remarking on.
+pub fn afterword(results: Results) -> Text {
+  if results.yours.film > 0 {
+    return "You came home with {photos_text(results.yours.film)} left."
+  }
+
+  worst = results.yours.album.map(exit => results.road.stars(exit)).min() else 0
+  missed = all_exits.filter(exit => not results.yours.album.has(exit))
+  if missed.max_by(exit => results.road.stars(exit)) is some(exit)
+      and results.road.stars(exit) > worst {
+    lost = results.road.attractions[exit]
+    return "The one that got away: the {lost.kind.title} at exit {mile_of(exit)}, with {stars_text(lost.stars)}."
+  }
+
+  if results.rivals.score() == results.yours.score() {
+    return "Nobody could have done better, though Aunt Prudence did as well."
+  }
+
+  "Even the Old Trucker, who knows the whole road, did no better."
 }

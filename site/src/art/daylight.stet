@@ -12,7 +12,7 @@ table Hour  | sky: Color | horizon: Color | sun: Color | cloud: Color | rock: Co
   noon      | 0x2f97cf   | 0xcdeef0       | 0xffffff   | 0xffffff     | 0xc8693f    | 0xf2c981
   afternoon | 0x4c98bd   | 0xf9e6b4       | 0xfff6d0   | 0xfff3dc     | 0xc25f38    | 0xedb86c
   evening   | 0x6274ad   | 0xffc078       | 0xffeab0   | 0xffd2b0     | 0xa04a3e    | 0xdc9a5a
-  sunset    | 0x3b3572   | 0xff8f5a       | 0xffd98a   | 0xf08c8c     | 0x5e3055    | 0xa8654f
+  sunset    | 0x3b3572   | 0xff8f5a       | 0xffd98a   | 0x9c5580     | 0x5e3055    | 0xa8654f
 }
 
 // `day` runs from 0 at the start of the road to 1 at its end.

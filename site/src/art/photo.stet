@@ -23,6 +23,7 @@ pub fn draw_photo(pen: Pen, photo: Photo, side: F64) {
     pen.begin_path()
     pen.rect(frame.left, frame.top, frame.width(), frame.height())
     pen.clip()
+    pen.image_smoothing_quality = :high
     backdrop.draw(pen, frame, route.day_at(route.choosing_point(photo.exit)), 0.0)
     placed(pen, 0, 62, 1.7, () => {
       attraction.draw(pen, Appearance { kind: photo.kind, stars: F64(photo.stars), blur: 0.0 }, 0.0)

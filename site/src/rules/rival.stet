@@ -38,13 +38,15 @@ pub fn choose(outlook: Outlook) -> Move {
   if range.low + range.high + benefit_of_doubt >= 2 * wanted { :pull_in } else { :drive_past }
 }
 
-pub fn drive(take road: Road) -> Trip {
+pub fn drive(road: Road) -> Trip {
+  claim result.is_on(road)
+
   // However poor the road, she comes home with all six photos.
   claim result.is_over() and result.album.size == exposures
 
   var trip = Trip(road)
   while trip.outlook() is some(outlook) {
-    invariant trip.film <= exit_count - trip.exit
+    invariant trip.is_on(road) and trip.film <= exit_count - trip.exit
     invariant trip.film <= trip.stops_left() + (if trip.is_parked { 1 } else { 0 })
 
     _ = trip.make(choose(outlook))

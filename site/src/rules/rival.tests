@@ -31,7 +31,7 @@ test "she can't tell two roads apart that look the same from the highway" {
   for number in 1..=300 {
     road = deal(number)
     owner = road.attractions[0].owner
-    var twin = road
+    var twin = copy road
     can_gain = road.attractions.all(it => it.owner != owner or (it.stars < 10 and it.haze > -3))
     if not can_gain or road.habit(owner) == 0 { continue }
     twin.habits[Int(owner)] -= 1

@@ -150,9 +150,15 @@ pub proof fn outlook_keeps_secrets(a: Trip, b: Trip) {
 }
 
 // Moves that aren't allowed are skipped, so any list makes a fair trip.
-pub fn replay(take road: Road, moves: [Move]) -> Trip {
+pub fn replay(road: Road, moves: [Move]) -> Trip {
+  claim result.is_on(road)
+
   var trip = Trip(road)
-  for move in moves { _ = trip.make(move) }
+  for move in moves {
+    invariant trip.is_on(road)
+
+    _ = trip.make(move)
+  }
 
   trip
 }

@@ -15,7 +15,7 @@ import ./windshield { Windshield, prefers_stillness }
 // The clues can be read from this far before the exit.
 const reading_distance = 110.0
 
-pub view Drive(road: Road, trip: Trip, on.move: Move) {
+pub view Drive(road: Road, trip: Trip, on.move: Move, on.finish) {
   var position = if trip.exit == 0 and not trip.is_parked { 0.0 } else { route.destination(trip) }
   var is_flashing = false
 
@@ -35,6 +35,7 @@ pub view Drive(road: Road, trip: Trip, on.move: Move) {
 
     @position = @destination
     @trip_on_arrival = trip
+    if trip.is_over() { await on.finish() }
   }
 
   fn glide(from: F64, to: F64) {

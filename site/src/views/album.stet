@@ -1,0 +1,78 @@
+// The end of a trip: the player's photos, scored against the other two drivers'.
+import icons { Icon }
+import ../art/photo { photos_of }
+import ../art/route
+import ../art/scene { Scene }
+import ../rules/results { Results }
+import ../rules/road { Road, RoadNumber, mile_of }
+import ../rules/trip { Trip }
+import ../travels
+import ../words { stars_text }
+import ./snapshot { Snapshot }
+import ./windshield { Windshield }
+
+pub view Album(number: RoadNumber, results: Results) {
+  <main class="album">
+    <header>
+      <Windshield
+        shown={Scene { position: route.road_end, sites: [], film: results.yours.film }}
+        label="Your car at the end of the road, at sunset"
+      />
+      <a class="button round" href="/" aria-label="Front page"><Icon name={icons.house}/></a>
+      <hgroup>
+        <h1 tabindex="-1" autofocus>{words.headline(results)}</h1>
+        <p>{words.afterword(results)}</p>
+      </hgroup>
+    </header>
+    <div class="pages">
+      <section class="yours">
+        <Total name="Your album" about="Road {number}" trip={results.yours}/>
+        <Prints road={results.road} trip={results.yours}/>
+      </section>
+      <div class="others">
+        <section>
+          <Total name="Aunt Prudence" about="Saw only what you could see" trip={results.rivals}/>
+          <Thumbnails road={results.road} trip={results.rivals}/>
+        </section>
+        <section>
+          <Total name="The Old Trucker" about="Knew the whole road" trip={results.truckers}/>
+          <Thumbnails road={results.road} trip={results.truckers}/>
+        </section>
+      </div>
+      <div class="actions">
+        <button class="primary" on.click={travels.set_out_on_new_road()}>"Drive a new road"</button>
+      </div>
+    </div>
+  </main>
+}
+
+view Total(name: Str, about: Str, trip: Trip) {
+  <div class="total">
+    <h2>{name}</h2>
+    <span class="about">{about}</span>
+    <strong>{stars_text(trip.score())}</strong>
+  </div>
+}
+
+view Prints(road: Road, trip: Trip) {
+  <ol class="prints">
+    for taken in photos_of(road, trip.album) {
+      <li>
+        <Snapshot shown={taken} pixels={400}/>
+        <span class="caption">{taken.kind.title}</span>
+        <small>"Exit {mile_of(taken.exit)} · {taken.stars}★"</small>
+      </li>
+    }
+    for _ in 0..trip.film {
+      <li class="blank"><span class="caption">"Never taken"</span></li>
+    }
+  </ol>
+}
+
+view Thumbnails(road: Road, trip: Trip) {
+  <ol class="thumbnails">
+    for taken in photos_of(road, trip.album) {
+      <li><Snapshot shown={taken} pixels={180}/>"{taken.stars}★"</li>
+    }
+  </ol>
+}

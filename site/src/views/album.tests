@@ -1,0 +1,70 @@
+import test_tabs { BrowserTab, css, wait }
+import ../driver { choose, play, reopen_road_66, start_road_66 }
+
+with test_tabs
+
+test "a whole trip ends in an album, with all three scores" {
+  set_time_limit(3m)
+  tab = start_road_66()
+  play(tab, "sP-PP-P--P----")
+  choose(tab, "Take the exit")
+  tab.click("Take the photo")
+  expect tab.is_visible(
+    "Click! The Ball of Twine goes in the album. That was the last of the film."
+  )
+  wait(3s)
+  expect tab.texts(css("h1")) == ["You beat Aunt Prudence by 3 stars!"]
+  expect tab.texts(css(".total h2")) == ["Your album", "Aunt Prudence", "The Old Trucker"]
+  expect tab.texts(css(".total strong")) == ["48 stars", "45 stars", "53 stars"]
+  expect tab.texts(css(".prints .caption")) == [
+    "Big Pineapple", "Concrete Dinosaur", "Giant's Chair", "Lawn Flamingo Rex", "Giant Lobster",
+    "Ball of Twine",
+  ]
+  expect tab.texts(css(".prints small")).join(", ")
+    == "Exit 4 · 5★, Exit 9 · 9★, Exit 12 · 8★, Exit 17 · 6★, Exit 24 · 10★, Exit 37 · 10★"
+  expect tab.texts(css(".thumbnails li")).join("") == "8★9★6★10★5★7★" + "7★9★8★9★10★10★"
+  tab.click("Front page")
+  expect tab.is_visible("48 stars to Prudence's 45")
+}
+
+test "running out of gas ends the trip, and leaves blanks in the album" {
+  tab = reopen_road_66("sssPsss")
+  choose(tab, "Take the exit")
+  tab.click("Save the film")
+  expect tab.has_text(css(".aside"), "That was the last stop that you had gas for.")
+  wait(2s)
+  expect tab.texts(css(".total strong"))[0] == "9 stars" and tab.count(css(".blank")) == 5
+}
+
+test "driving past everything ends in an empty album" {
+  tab = reopen_road_66("---------------")
+  expect tab.is_visible("Last exit!")
+  tab.click("Drive past")
+  expect tab.is_visible("The Everlasting Cone slips by, for good. That was the last exit.")
+  wait(2s)
+  expect tab.texts(css(".total strong"))[0] == "0 stars" and tab.count(css(".blank")) == 6
+}
+
+test "a finished road can't be driven again, but a new one can" {
+  tab = reopen_road_66("PPPPPP")
+  expect tab.is_visible("Your album") and not tab.is_visible("Take the exit")
+  choose(tab, "Drive a new road")
+  expect tab.is_visible("Take the exit") and tab.is_visible("Exit 2")
+  expect tab.is_visible("6 photos left")
+  tab.back()
+  expect tab.texts(css(".total strong"))[0] == "40 stars"
+}
+
+fn middle_of_print(tab: BrowserTab, place: Int) -> test_tabs.TestColor {
+  print = css(".prints li:nth-child({place}) canvas")
+  box = tab.bounding_box(print)
+  tab.color_at(print, box.width * 0.47, box.height * 0.62)
+}
+
+test "each print shows its own attraction" {
+  tab = reopen_road_66("--PPPP---P----P")
+  dinosaur = middle_of_print(tab, 2)
+  expect dinosaur.g > dinosaur.r + 50 and dinosaur.g > dinosaur.b + 40
+  lobster = middle_of_print(tab, 5)
+  expect lobster.r > lobster.g + 80
+}
