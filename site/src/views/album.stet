@@ -9,6 +9,7 @@ import ../rules/trip { Trip }
 import ../travels
 import ../words { stars_text }
 import ./snapshot { Snapshot }
+import ./whole_road { WholeRoad }
 import ./windshield { Windshield }
 
 pub view Album(number: RoadNumber, results: Results) {
@@ -42,6 +43,7 @@ pub view Album(number: RoadNumber, results: Results) {
       <div class="actions">
         <button class="primary" on.click={travels.set_out_on_new_road()}>"Drive a new road"</button>
       </div>
+      <WholeRoad results={results}/>
     </div>
   </main>
 }

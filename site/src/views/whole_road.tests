@@ -1,0 +1,62 @@
+import test_tabs { BrowserTab, TestColor, css, wait }
+import ../driver { reopen_road_66 }
+
+with test_tabs
+
+const plan = "sP-PP-P--P----P"
+
+fn column_of(tab: BrowserTab, place: Int) -> Text {
+  tab.texts(css("tbody tr > :nth-child({place})")).join(" ")
+}
+
+fn initials(words: Str) -> Text {
+  words.replace("Passed", "-").replace("Stopped", "s").replace("Photo", "P").replace(" ", "")
+}
+
+test "the table has the truth about every exit, and what each driver did there" {
+  tab = reopen_road_66(plan)
+  expect tab.texts(css(".owners li")).join(", ")
+    == "Big Earl adds 3, Diner Dot adds 1, The Colonel adds 6, Miss Velma never fibs, Honest Gus adds 4"
+  tab.click("Every exit, as a table")
+  expect column_of(tab, 1) == "2 4 7 9 12 14 17 19 22 24 27 29 32 34 37 39"
+  expect tab.texts(css("tbody tr:nth-child(6) > *"))[1..3] == ["Sedan Stonehenge", "Honest Gus"]
+  expect column_of(tab, 4) == "8 11 7 9 9 13 7 4 9 16 5 8 5 7 16 5"
+  expect column_of(tab, 5) == "2 5 7 9 8 9 6 1 6 10 2 4 5 7 10 4"
+  expect initials(column_of(tab, 6)) == "sP-PP-P--P----P-"
+  expect initials(column_of(tab, 7)) == "-s--PP--PP--PP--"
+  expect column_of(tab, 8).trim() == "8 8 8 8 7 7 7 7 6 6 6 6 5 5"
+  expect initials(column_of(tab, 9)) == "--PPPP---P----P-"
+}
+
+// The chart has 66 pixels of labels and then 16 columns. Its bars rise from 264, by 13 for a star.
+fn color_over(tab: BrowserTab, exit: Int, y: F64) -> (Int, Int, Int) {
+  column = (tab.bounding_box(css(".chart")).width - 66.0) / 16.0
+  color = tab.color_at(css(".chart"), 66.0 + column * (F64(exit) + 0.5), y)
+  (color.r, color.g, color.b)
+}
+
+fn color_at_stars(tab: BrowserTab, exit: Int, stars: F64) -> (Int, Int, Int) {
+  color_over(tab, exit, 264.0 - 13.0 * stars)
+}
+
+const colonel_blue = (0x2f, 0x4f, 0x96)
+const padding = (0xe9, 0xd9, 0xbd)
+const dark = (0x33, 0x22, 0x2b)
+const gold = (0xff, 0xd2, 0x3a)
+const teal = (0x1f, 0x9a, 0x98)
+
+test "the chart draws the same figures, and follows the window's width" {
+  tab = reopen_road_66(plan)
+  tab.resize(each(1200, 420), 1600)
+  wait(1s)
+
+  // The pineapple has 5 stars, its billboard says 11, and Prudence wanted 8.
+  expect color_at_stars(tab, 1, 4.7) == colonel_blue and color_at_stars(tab, 1, 5.3) == padding
+  expect color_at_stars(tab, 1, 10.7) == padding and color_at_stars(tab, 1, 11.1) != padding
+  expect color_at_stars(tab, 1, 8.0) == dark
+  for row, expected in [plan + "-", "-s--PP--PP--PP--", "--PPPP---P----P-"] {
+    marks = List.filled_by(16, exit => color_over(tab, exit, 304.0 + 26.0 * F64(row)))
+    expect marks.map(it => if it == gold { "P" } else if it == teal { "s" } else { "-" }).join("")
+      == expected
+  }
+}
