@@ -8,6 +8,7 @@ import ../rules/road { Road, RoadNumber, mile_of }
 import ../rules/trip { Trip }
 import ../travels
 import ../words { stars_text }
+import ./sharing { Sharing }
 import ./snapshot { Snapshot }
 import ./whole_road { WholeRoad }
 import ./windshield { Windshield }
@@ -42,6 +43,7 @@ pub view Album(number: RoadNumber, results: Results) {
       </div>
       <div class="actions">
         <button class="primary" on.click={travels.set_out_on_new_road()}>"Drive a new road"</button>
+        <Sharing number={number} results={results}/>
       </div>
       <WholeRoad results={results}/>
     </div>
