@@ -3,9 +3,9 @@
 
 .dashboard {
   display: grid;
-  grid-template: "film card glovebox" / minmax(11rem, 16rem) minmax(0, 38rem) minmax(13rem, 16rem);
+  grid-template: "film card glovebox" / minmax(11rem, 16rem) minmax(27rem, 38rem) minmax(14rem, 16rem);
   justify-content: center;
-  gap: 1rem 1.5rem;
+  gap: 1rem clamp(0.7rem, 1.5vw, 1.5rem);
   padding: 1rem;
   border-top: 6px solid #1f9a98;
   background: var(--ink);
@@ -29,6 +29,19 @@
 
 .glovebox { display: grid; grid-area: glovebox; align-content: center; gap: 0.6rem }
 .visor { position: absolute; inset: 0.7rem 0.7rem auto; display: flex; justify-content: center; gap: 0.5rem }
+
+.warning-light {
+  position: absolute;
+  inset: auto 0.5rem 0;
+  width: fit-content;
+  margin: 0 auto;
+  padding: 0.15rem 0.9rem;
+  border-radius: 0.6rem 0.6rem 0 0;
+  background: var(--gold);
+  font-size: 0.85rem;
+  font-weight: 700;
+  text-align: center;
+}
 
 .flash { position: absolute; inset: 0; background: white; opacity: 0; animation: flash 0.7s ease-out }
 @keyframes flash { from { opacity: 1 } }

@@ -1,6 +1,7 @@
 // The screen for a trip that's under way. The trip changes as soon as a move is made, and the car
 // then catches up with it. No further move is taken until it has, so a double click makes only one.
 import icons { Icon }
+import widgets/shortcuts
 import ../art/drawing { lerp, smooth_step }
 import ../art/route
 import ../art/scene { Scene }
@@ -9,6 +10,7 @@ import ../rules/road { Exit, Road, mile_of }
 import ../rules/trip { Move, Trip }
 import ../words
 import ./exit_card { Choices, Clues, Verdict }
+import ./help { Help, commands }
 import ./instruments { FilmStrip, GasGauge, Notebook, Odometer }
 import ./windshield { Windshield, prefers_stillness }
 
@@ -18,6 +20,8 @@ const reading_distance = 110.0
 pub view Drive(road: Road, trip: Trip, on.move: Move, on.finish) {
   var position = if trip.exit == 0 and not trip.is_parked { 0.0 } else { route.destination(trip) }
   var is_flashing = false
+  var shows_help = false
+  var listener = shortcuts.Listener()
 
   // The notebook follows this, so that it can't tell the truth before the car has parked.
   var trip_on_arrival = trip
@@ -58,7 +62,23 @@ pub view Drive(road: Road, trip: Trip, on.move: Move, on.finish) {
     on.move(move)
   }
 
-  <main class="drive">
+  fn press(event: KeyEvent) {
+    // No choice can be taken back, so a key that's held down makes only one.
+    if event.repeat and event.key is "ArrowLeft" | "ArrowRight" | "Enter" {
+      return event.prevent_default()
+    }
+
+    shortcut = @listener.press(event, commands) else return
+    match shortcut {
+      :say_no => answer(false)
+      :say_yes => answer(true)
+      :show_help => @shows_help = true
+    }
+  }
+
+  <main class="drive" on.keydown={press(event)}>
+    <h1 class="sr-only">"Six Photos Left"</h1>
+    if @shows_help { <Help on.close={@shows_help = false}/> }
     <div class="stage">
       <Windshield
         shown={Scene {
@@ -72,7 +92,15 @@ pub view Drive(road: Road, trip: Trip, on.move: Move, on.finish) {
       <div class="visor">
         <a class="button round" href="/" aria-label="Front page"><Icon name={icons.house}/></a>
         <Odometer trip={trip} position={@position}/>
+        <button class="round" aria-label="Rules" on.click={@shows_help = true}>
+          <Icon name={icons.circle_question_mark}/>
+        </button>
       </div>
+      if @has_arrived
+          and trip.outlook() is some(outlook)
+          and words.warning(outlook) is some(warning) {
+        <p class="warning-light" role="status">{warning}</p>
+      }
       if @is_flashing { <div class="flash"></div> }
     </div>
     <div class="dashboard">

@@ -1,5 +1,5 @@
 import test_tabs { css, open_tab, wait }
-import ../driver { choose, play, start_road_66 }
+import ../driver { choose, play, reopen_road_66, start_road_66 }
 
 with test_tabs
 
@@ -78,4 +78,58 @@ test "a double click on the shutter uses one exposure" {
   wait(2s)
   expect tab.texts(css(".dashboard h3")) == ["5 photos left", "Gas for 7 stops"]
   expect tab.is_visible("Exit 4")
+}
+
+test "the arrow keys make the choices" {
+  tab = start_road_66()
+  for key in ["left", "right", "right", "right", "left"] {
+    tab.press(key)
+    wait(2s)
+  }
+
+  expect tab.is_visible("Exit 9") and tab.texts(css(".exposed")) == ["5★"]
+  expect tab.is_visible("Gas for 6 stops")
+}
+
+test "a key that's held down takes the exit, but not the photo" {
+  key = each("right", "enter")
+  tab = start_road_66()
+  tab.focus("Take the exit")
+  tab.key_down(key)
+  wait(2s)
+  tab.key_repeat(key)
+  tab.key_up(key)
+  expect tab.is_visible("2 stars") and tab.is_visible("6 photos left")
+  expect tab.is_focused("Take the photo")
+}
+
+test "while the rules are open, the keys don't drive" {
+  tab = start_road_66()
+  tab.press("?")
+  expect tab.is_visible("Back to the road")
+  tab.press("left")
+  tab.click("Back to the road")
+  wait(2s)
+  expect tab.is_visible("Exit 2") and not tab.is_visible("Back to the road")
+  tab.click("Rules")
+  expect tab.is_visible("Back to the road")
+}
+
+test "a warning comes on when the gas has no stop to spare" {
+  tab = reopen_road_66("s")
+  warning = css(".warning-light")
+  choose(tab, "Take the exit")
+  expect tab.count(warning) == 0
+  choose(tab, "Save the film")
+  expect tab.texts(warning) == ["No gas to spare: every stop needs to be a photo."]
+  choose(tab, "Take the exit")
+  expect tab.texts(warning) == ["You have more film than chances left. Use it!"]
+}
+
+test "a warning comes on when the road has no exit to spare" {
+  tab = reopen_road_66("---------")
+  expect tab.count(css(".warning-light")) == 0
+  choose(tab, "Drive past")
+  expect tab.texts(css(".warning-light"))
+    == ["No exits to spare: each one you skip wastes an exposure."]
 }

@@ -44,6 +44,11 @@ li:last-child .possible { background: var(--gold) }
 .choices button { min-height: 2.9rem; font-size: 1.05rem; font-weight: 700; touch-action: manipulation }
 .choices button[aria-disabled="true"] { opacity: 0.4 }
 
+@media (max-width: 1150px) {
+  .clues { font-size: 0.85rem }
+  .scale span { width: 1.05rem }
+}
+
 @media (max-width: 560px) {
   h2 { font-size: 1.1rem }
   .clues, .to-come, .exit-number { font-size: 0.82rem }
