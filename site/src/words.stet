@@ -49,14 +49,21 @@ pub fn exits_to_come(outlook: Outlook) -> Text {
 pub fn warning(outlook: Outlook) -> Text? {
   if outlook.stars is not none {
     later_chances = min(outlook.exits_left - 1, outlook.stops_left)
-    return if later_chances < outlook.film { "You have more film than chances left. Use it!" } else { none }
+    return if later_chances < outlook.film {
+      "You have more film than chances left. Use it!"
+    } else {
+      none
+    }
   }
 
   if outlook.exits_left <= min(outlook.film, outlook.stops_left) {
     return "No exits to spare: each one you skip wastes an exposure."
   }
 
-  if outlook.stops_left <= outlook.film { return "No gas to spare: every stop needs to be a photo." }
+  if outlook.stops_left <= outlook.film {
+    return "No gas to spare: every stop needs to be a photo."
+  }
+
   none
 }
 

@@ -1,9 +1,6 @@
-// The screen for a trip that's under way. The trip changes as soon as a move is made, and the car
-// then catches up with it. No further move is taken until it has, so a double click makes only one.
+// The screen for a trip that's under way.
 import icons { Icon }
 import widgets/shortcuts
-import ../art/drawing { lerp, smooth_step }
-import ../art/route
 import ../art/scene { Scene }
 import ../art/site { sites_near }
 import ../rules/road { Exit, Road, mile_of }
@@ -12,53 +9,33 @@ import ../words
 import ./exit_card { Choices, Clues, Verdict }
 import ./help { Help, commands }
 import ./instruments { FilmStrip, GasGauge, Notebook, Odometer }
-import ./windshield { Windshield, prefers_stillness }
+import ./motion { car_following }
+import ./windshield { Windshield }
 
 // The clues can be read from this far before the exit.
 const reading_distance = 110.0
 
 pub view Drive(road: Road, trip: Trip, on.move: Move, on.finish) {
-  var position = if trip.exit == 0 and not trip.is_parked { 0.0 } else { route.destination(trip) }
-  var is_flashing = false
   var shows_help = false
   var listener = shortcuts.Listener()
 
   // The notebook follows this, so that it can't tell the truth before the car has parked.
   var trip_on_arrival = trip
 
-  live destination = route.destination(trip)
-  live has_arrived = @position == @destination
-  live is_ready = @has_arrived and not trip.is_over()
+  live car = car_following(trip, on.arrive: arrive())
 
-  task travel {
-    restart on @destination
-    if @has_arrived { return }
-    if @is_flashing { await sleep(700ms) }
-    @is_flashing = false
-    if prefers_stillness() { await sleep(1s) } else { await glide(@position, @destination) }
+  // No move is taken while the car is moving, so a double click makes only one.
+  live is_ready = @car.has_arrived and not trip.is_over()
 
-    @position = @destination
+  fn arrive() {
     @trip_on_arrival = trip
-    if trip.is_over() { await on.finish() }
-  }
-
-  fn glide(from: F64, to: F64) {
-    duration = min(1.3 + (to - from).abs() / 190.0, 7.0)
-    var elapsed = 0.0, last_frame = await Window.next_frame()
-    while elapsed < duration {
-      @position = lerp(from, to, smooth_step(0.0, duration, elapsed))
-      now = await Window.next_frame()
-
-      // A hidden tab gets no frames, so a long gap counts as a short one.
-      elapsed += min(now - last_frame, 250.0) / 1000.0
-      last_frame = now
-    }
+    if trip.is_over() { on.finish() }
   }
 
   fn answer(is_yes: Bool) {
     if not @is_ready { return }
     move = move_for(trip.is_parked, is_yes)
-    @is_flashing = move == :take_photo
+    if move == :take_photo { @car.flash() }
     on.move(move)
   }
 
@@ -79,34 +56,11 @@ pub view Drive(road: Road, trip: Trip, on.move: Move, on.finish) {
   <main class="drive" on.keydown={press(event)}>
     <h1 class="sr-only">"Six Photos Left"</h1>
     if @shows_help { <Help on.close={@shows_help = false}/> }
-    <div class="stage">
-      <Windshield
-        shown={Scene {
-          position: @position,
-          sites: sites_near(@position, road, trip),
-          film: trip.film,
-          is_moving: not @has_arrived,
-        }}
-        label="A desert highway, seen from behind your car"
-      />
-      <div class="visor">
-        <a class="button round" href="/" aria-label="Front page"><Icon name={icons.house}/></a>
-        <Odometer trip={trip} position={@position}/>
-        <button class="round" aria-label="Rules" on.click={@shows_help = true}>
-          <Icon name={icons.circle_question_mark}/>
-        </button>
-      </div>
-      if @has_arrived
-          and trip.outlook() is some(outlook)
-          and words.warning(outlook) is some(warning) {
-        <p class="warning-light" role="status">{warning}</p>
-      }
-      if @is_flashing { <div class="flash"></div> }
-    </div>
+    <Stage road={road} trip={trip} car={@car} on.help={@shows_help = true}/>
     <div class="dashboard">
       <section class="exit-card" aria-label="This exit">
         <div class="news" role="status">
-          <News road={road} trip={trip} distance={@destination - @position}/>
+          <News road={road} trip={trip} distance={@car.distance_to_go}/>
         </div>
         <Choices is_parked={trip.is_parked} is_ready={@is_ready} on.answer={answer(value)}/>
       </section>
@@ -117,6 +71,34 @@ pub view Drive(road: Road, trip: Trip, on.move: Move, on.finish) {
       </section>
     </div>
   </main>
+}
+
+view Stage(road: Road, trip: Trip, car: car_following, on.help) {
+  live shown = Scene {
+    position: car.position,
+    sites: sites_near(car.position, road, trip),
+    film: trip.film,
+    is_moving: not car.has_arrived and not car.is_flashing,
+  }
+
+  live warning = if car.has_arrived and trip.outlook() is some(outlook) {
+    words.warning(outlook)
+  } else {
+    none
+  }
+
+  <div class="stage">
+    <Windshield shown={@shown} label="A desert highway, seen from behind your car"/>
+    <div class="visor">
+      <a class="button round" href="/" aria-label="Front page"><Icon name={icons.house}/></a>
+      <Odometer trip={trip} position={car.position}/>
+      <button class="round" aria-label="Rules" on.click={on.help()}>
+        <Icon name={icons.circle_question_mark}/>
+      </button>
+    </div>
+    if @warning is some(warning) { <p class="warning-light" role="status">{warning}</p> }
+    if car.is_flashing { <div class="flash"></div> }
+  </div>
 }
 
 table move_for(is_parked: Bool, is_yes: Bool) -> Move {

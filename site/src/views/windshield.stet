@@ -2,8 +2,7 @@
 import browser
 import ../art/drawing { sharp_pen }
 import ../art/scene { Scene }
-
-pub fn prefers_stillness() -> Bool { Window.matches_media("(prefers-reduced-motion: reduce)") }
+import ./motion { prefers_stillness }
 
 pub view Windshield(shown: Scene, label: Str) {
   live latest = shown
