@@ -28,7 +28,7 @@
 .aside { margin: 0; font: italic 1.2rem var(--font-heading); text-align: center }
 
 .glovebox { display: grid; grid-area: glovebox; align-content: center; gap: 0.6rem }
-.visor { position: absolute; inset: 0.7rem 0.7rem auto; display: flex; justify-content: center; gap: 0.5rem }
+.visor { position: absolute; inset: 0.7rem 0.7rem auto; display: flex; align-items: center; justify-content: center; gap: 0.4rem }
 
 .warning-light {
   position: absolute;

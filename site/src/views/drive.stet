@@ -5,6 +5,7 @@ import ../art/scene { Scene }
 import ../art/site { sites_near }
 import ../rules/road { Exit, Road, mile_of }
 import ../rules/trip { Move, Trip }
+import ../sound
 import ../words
 import ./exit_card { Choices, Clues, Verdict }
 import ./help { Help, commands }
@@ -19,6 +20,9 @@ pub view Drive(road: Road, trip: Trip, on.move: Move, on.finish) {
   var shows_help = false
   var listener = shortcuts.Listener()
 
+  // A move that was made in another tab makes no sound in this one.
+  var has_chosen = false
+
   // The notebook follows this, so that it can't tell the truth before the car has parked.
   var trip_on_arrival = trip
 
@@ -29,6 +33,8 @@ pub view Drive(road: Road, trip: Trip, on.move: Move, on.finish) {
 
   fn arrive() {
     @trip_on_arrival = trip
+    if @has_chosen and trip.outlook()?.stars is some(stars) { sound.play_rating(stars) }
+    @has_chosen = false
     if trip.is_over() { on.finish() }
   }
 
@@ -36,6 +42,8 @@ pub view Drive(road: Road, trip: Trip, on.move: Move, on.finish) {
     if not @is_ready { return }
     move = move_for(trip.is_parked, is_yes)
     if move == :take_photo { @car.flash() }
+    sound.play_move(move)
+    @has_chosen = true
     on.move(move)
   }
 
@@ -92,6 +100,13 @@ view Stage(road: Road, trip: Trip, car: car_following, on.help) {
     <div class="visor">
       <a class="button round" href="/" aria-label="Front page"><Icon name={icons.house}/></a>
       <Odometer trip={trip} position={car.position}/>
+      <button
+        class="round"
+        aria-label={if sound.is_muted { "Turn sound on" } else { "Turn sound off" }}
+        on.click={sound.toggle()}
+      >
+        <Icon name={if sound.is_muted { icons.volume_x } else { icons.volume_2 }}/>
+      </button>
       <button class="round" aria-label="Rules" on.click={on.help()}>
         <Icon name={icons.circle_question_mark}/>
       </button>

@@ -133,3 +133,13 @@ test "a warning comes on when the road has no exit to spare" {
   expect tab.texts(css(".warning-light"))
     == ["No exits to spare: each one you skip wastes an exposure."]
 }
+
+test "turning the sound off is remembered" {
+  tab = start_road_66()
+  tab.click("Turn sound off")
+  tab.reload()
+  wait(2s)
+  play(tab, "P")
+  tab.click("Turn sound on")
+  expect tab.is_visible("Turn sound off")
+}

@@ -80,4 +80,10 @@ ol, ul { margin: 0; padding: 0; list-style: none }
   .notebook small { font-size: inherit }
 }
 
+@media (max-width: 560px) {
+  .odometer { flex-direction: column; align-items: stretch; gap: 0.25rem; padding: 0.1rem 1rem 0.65rem }
+  .mile { width: auto; font-size: 0.75rem; text-align: center }
+  .track { flex: none }
+}
+
 @media (prefers-reduced-motion: reduce) { .exposed :global(canvas) { animation: none } }
