@@ -1,5 +1,5 @@
 import test_tabs { css, wait }
-import ./driver { choose, open_still, play, start_road_66 }
+import ./driver { choose, open_still, play, reopen_road_66, start_road_66 }
 
 with test_tabs
 
@@ -79,4 +79,32 @@ test "a damaged logbook is set aside" {
   tab.reload()
   choose(tab, "Hit the road")
   expect tab.is_visible("Exit 2")
+}
+
+const screens = [(340, 640), (390, 800), (844, 390), (920, 640), (1280, 720)]
+
+test "on any screen, the clues and both choices show without scrolling" {
+  set_time_limit(2m)
+  tab = reopen_road_66("ssP---------")
+  for (width, height) in screens {
+    tab.resize(width, height)
+    expect not tab.overflows_horizontally(css("html"))
+    (clues, choices) = (tab.bounding_box(css(".clues")), tab.bounding_box(css(".choices")))
+    expect not clues.overlaps(choices) and choices.y + choices.height <= F64(height)
+  }
+}
+
+test "the front page and the album fit the width of any screen" {
+  set_time_limit(2m)
+  tab = reopen_road_66("PPPPPP")
+  if each(false, true) { tab.click("Front page") }
+  for (width, height) in screens {
+    tab.resize(width, height)
+    expect not tab.overflows_horizontally(css("html"))
+  }
+}
+
+test "aimless clicking never breaks the page" {
+  set_time_limit(3m)
+  reopen_road_66(each("", "sP-PP-P--P---")).run_random_steps(40)
 }

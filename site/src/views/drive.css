@@ -23,8 +23,8 @@
   color: var(--ink);
 }
 
-/* Its height never changes, so the road and the buttons stay still. */
-.news { display: grid; align-content: space-around; gap: 0.4rem; height: 8.2rem }
+/* It has room for the longest news, so the road and the buttons stay still. */
+.news { display: grid; align-content: space-around; gap: 0.4rem; min-height: 8.2rem }
 .aside { margin: 0; font: italic 1.2rem var(--font-heading); text-align: center }
 
 .glovebox { display: grid; grid-area: glovebox; align-content: center; gap: 0.6rem }
@@ -46,16 +46,23 @@
 .flash { position: absolute; inset: 0; background: white; opacity: 0; animation: flash 0.7s ease-out }
 @keyframes flash { from { opacity: 1 } }
 
-@media (max-width: 900px) {
+@media (max-width: 900px), (max-height: 520px) {
   .dashboard { grid-template: "card card" "film glovebox" / 1fr 1fr; gap: 0.6rem 1rem; padding: 0.6rem }
   .glovebox { gap: 0.3rem }
 }
 
-@media (max-width: 560px) {
+@media (max-width: 560px), (max-height: 520px) {
   .dashboard { grid-template: "card" "film" "glovebox" / minmax(0, 1fr) }
   .exit-card { padding: 0.6rem 0.7rem }
-  .news { height: 7.4rem }
+  .news { min-height: 7.8rem }
+  .warning-light { padding-inline: 0.5rem; font-size: 0.7rem }
   .aside { font-size: 1.05rem }
+}
+
+/* A phone on its side has the dashboard beside the road. */
+@media (max-height: 520px) and (min-width: 600px) {
+  .drive { grid-template: 1fr / 1fr 23rem }
+  .dashboard { gap: 0.3rem; padding: 0.4rem; border-top: 0; border-left: 6px solid #1f9a98 }
 }
 
 @media (prefers-reduced-motion: reduce) { .flash { animation: none } }

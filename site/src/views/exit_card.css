@@ -49,10 +49,11 @@ li:last-child .possible { background: var(--gold) }
   .scale span { width: 1.05rem }
 }
 
-@media (max-width: 560px) {
-  h2 { font-size: 1.1rem }
-  .clues, .to-come, .exit-number { font-size: 0.82rem }
+@media (max-width: 560px), (max-height: 520px) {
+  header { gap: 0.4rem }
+  h2 { font-size: min(1rem, 3.9vw) }
+  .clues, .to-come, .exit-number { font-size: min(0.8rem, 3.4vw) }
   .scale { gap: 1px; font-size: 0.6rem }
-  .scale span { width: 0.9rem }
+  .scale span { width: min(0.9rem, 3.8vw) }
   .rating { font-size: 1.15rem }
 }

@@ -72,7 +72,7 @@ ol, ul { margin: 0; padding: 0; list-style: none }
 .marker.photographed { width: 10px; height: 10px; background: var(--gold) }
 .you { width: 16px; height: 16px; border: 2px solid white }
 
-@media (max-width: 900px) {
+@media (max-width: 900px), (max-height: 520px) {
   .film { gap: 0.3rem }
   .film ol { grid-template-columns: repeat(6, 1fr); gap: 0.35rem }
   .notebook { grid-template-columns: repeat(5, 1fr); font-size: 0.66rem; line-height: 1.2; text-align: center }
@@ -80,7 +80,7 @@ ol, ul { margin: 0; padding: 0; list-style: none }
   .notebook small { font-size: inherit }
 }
 
-@media (max-width: 560px) {
+@media (max-width: 560px), (max-height: 520px) {
   .odometer { flex-direction: column; align-items: stretch; gap: 0.25rem; padding: 0.1rem 1rem 0.65rem }
   .mile { width: auto; font-size: 0.75rem; text-align: center }
   .track { flex: none }
