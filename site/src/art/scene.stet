@@ -94,14 +94,18 @@ fn Scene.placements(self) -> List<Placement> {
 
 fn draw_prop(pen: Pen, eye: Camera, placement: Placement, seconds: F64) {
   distance = placement.position - eye.position
-  if distance < nearest { return }
+  opacity = match placement.prop {
+    :scrub(_) => smooth_step(roadside.visible_distance, 220.0, distance)
+    :billboard(near) | :exit_sign(near) => near.opacity(eye.position)
+
+    // An attraction fades as the car drives by, or it would fill the view and then vanish.
+    :wonder(near) => near.opacity(eye.position) * smooth_step(14.0, 30.0, distance)
+  }
+
+  if distance < nearest or opacity == 0.0 { return }
   spot = eye.project(placement.position, placement.across)
   placed(pen, spot.x, spot.y, spot.scale * placement.yards, () => {
-    pen.global_alpha = match placement.prop {
-      :scrub(_) => smooth_step(roadside.visible_distance, 220.0, distance)
-      :billboard(near) | :exit_sign(near) | :wonder(near) => near.opacity(eye.position)
-    }
-
+    pen.global_alpha = opacity
     match placement.prop {
       :scrub(planting) => roadside.draw(pen, planting.scrub)
       :billboard(near) => signs.draw_billboard(pen, near.sighting)

@@ -1,4 +1,4 @@
-import test_tabs { css, open_tab, wait }
+import test_tabs { BrowserTab, TestColor, css, open_tab, wait }
 import ../driver { choose, play, reopen_road_66, start_road_66 }
 
 with test_tabs
@@ -142,4 +142,24 @@ test "turning the sound off is remembered" {
   play(tab, "P")
   tab.click("Turn sound on")
   expect tab.is_visible("Turn sound off")
+}
+
+// The point is in the camera's units, for a view that faces straight ahead or has turned to park.
+fn color_in_view(tab: BrowserTab, x: F64, y: F64, is_parked: Bool = false) -> TestColor {
+  view_box = tab.bounding_box(css(".windshield"))
+  scale = view_box.height / 520.0
+  middle = if is_parked { 205.0 } else { -35.0 }
+  tab.color_at(css(".windshield"), view_box.width / 2.0 + (x - middle) * scale, (y + 325.0) * scale)
+}
+
+test "the canvas shows this exit's billboard, and then its attraction in focus" {
+  tab = reopen_road_66("--------")
+  tab.resize(1280, 720)
+  wait(1s)
+  expect color_in_view(tab, -415.0, -134.0) == TestColor { r: 0xc8, g: 0x40, b: 0x2f, a: 255 }
+  choose(tab, "Drive past")
+  expect color_in_view(tab, -415.0, -134.0) == TestColor { r: 0x2f, g: 0x4f, b: 0x96, a: 255 }
+  choose(tab, "Take the exit")
+  lobsters_belly = TestColor { r: 0xff, g: 0x9a, b: 0x6b, a: 255 }
+  expect color_in_view(tab, 259.0, -80.0, is_parked: true) == lobsters_belly
 }
