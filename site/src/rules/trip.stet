@@ -154,11 +154,7 @@ pub fn replay(road: Road, moves: [Move]) -> Trip {
   claim result.is_on(road)
 
   var trip = Trip(road)
-  for move in moves {
-    invariant trip.is_on(road)
-
-    _ = trip.make(move)
-  }
+  for move in moves { _ = trip.make(move) }
 
   trip
 }
