@@ -41,7 +41,7 @@ These are only tested:
 - The rival's choices follow her standard, and her whole trip doesn't change with what she can't see. Both computer drivers do reach the end of their trips.
 - All that the page shows and does. Tests in Chromium read back the clues, the dashboard, the album, the table and sample pixels of the canvases. They try double clicks, held keys, reloads, two tabs, full or damaged storage, and five sizes of screen.
 
-The artwork, the lettering on the canvases and the postcard's layout were checked by eye. The sounds run in the tests, but nobody has listened to them.
+The artwork, the placing of text on the canvases and the postcard's layout were checked only by eye. The sounds run in the tests, but nobody has listened to them.
 
 ## The code
 

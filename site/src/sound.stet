@@ -15,7 +15,9 @@ pub fn toggle() { @muting.set(not @is_muted) }
 
 pub fn play_move(move: Move) {
   match move {
-    :pull_in => for tick in 0..4 { click(if tick % 2 == 0 { 1100.0 } else { 800.0 }, F64(tick) * 0.24) }
+    :pull_in => for tick in 0..4 {
+      click(if tick % 2 == 0 { 1100.0 } else { 800.0 }, F64(tick) * 0.24)
+    }
     :take_photo => {
       click(2400.0, 0.0)
       click(1500.0, 0.09)

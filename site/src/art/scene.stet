@@ -1,6 +1,5 @@
 // The view through the canvas: the desert, the highway, what stands beside it and the car.
 import browser
-import ../rules/road { mile_of }
 import ./attraction
 import ./backdrop
 import ./camera { Camera, nearest }
@@ -108,8 +107,8 @@ fn draw_prop(pen: Pen, eye: Camera, placement: Placement, seconds: F64) {
     pen.global_alpha = opacity
     match placement.prop {
       :scrub(planting) => roadside.draw(pen, planting.scrub)
-      :billboard(near) => signs.draw_billboard(pen, near.sighting)
-      :exit_sign(near) => signs.draw_exit_sign(pen, mile_of(near.exit))
+      :billboard(near) => signs.draw_billboard(pen, near)
+      :exit_sign(near) => signs.draw_exit_sign(pen, near)
       :wonder(near) => attraction.draw(pen, near.appearance(eye.position), seconds)
     }
   })

@@ -1,5 +1,5 @@
 // How one exit's attraction appears from each point on the road.
-import ../rules/road { Exit, Road, Sighting, Stars }
+import ../rules/road { Exit, Road, Sighting, Stars, mile_of }
 import ../rules/trip { Trip }
 import ./attraction { Appearance }
 import ./drawing { lerp, smooth_step }
@@ -14,6 +14,27 @@ pub fn sites_near(position: F64, road: Road, trip: Trip) -> List<Site> {
   route.exits_near(position).map(exit => {
     Site { exit, sighting: road.sighting(exit), stars: trip.stars_seen(exit) }
   })
+}
+
+// What the exit sign and the billboard say.
+pub data Lettering {
+  exit: Text,
+  presenter: Text,
+  title: Text,
+  boast: Text,
+  unit: Text,
+  pitch: Text,
+}
+
+pub fn Site.lettering(self) -> Lettering {
+  Lettering {
+    exit: "{mile_of(@exit)}",
+    presenter: "{@sighting.owner.title.upper_ascii()} PRESENTS",
+    title: @sighting.kind.title,
+    boast: "{@sighting.boast}",
+    unit: if @sighting.boast == 1 { "STAR!" } else { "STARS!" },
+    pitch: @sighting.kind.pitch,
+  }
 }
 
 pub fn Site.is_visited(self) -> Bool { @stars is not none }

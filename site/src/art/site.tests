@@ -22,3 +22,15 @@ test "parking shows the truth, in focus" {
   expect seen_from(route.parking_offset, [:pull_in])
     == Appearance { kind: :duck, stars: 2.0, blur: 0.0 }
 }
+
+test "the signs give the exit's mile and the owner's boast" {
+  near = sites_near(route.choosing_point(9), deal(66), Trip(deal(66)))[0]
+  expect near.lettering() == Lettering {
+    exit: "24",
+    presenter: "THE COLONEL PRESENTS",
+    title: "Giant Lobster",
+    boast: "16",
+    unit: "STARS!",
+    pitch: "900 miles from the sea!",
+  }
+}
