@@ -2,16 +2,57 @@
 
 header { position: relative; height: clamp(16rem, 38dvh, 24rem); border-bottom: 6px solid #1f9a98 }
 header .round { position: absolute; top: 0.7rem; left: 0.7rem; z-index: 1 }
-hgroup { position: relative; padding: 1.1rem 3.4rem 0; text-align: center; text-shadow: 0 2px 6px #2a1840 }
-h1 { margin: 0; outline: none; color: white; font-size: clamp(1.4rem, 4vw, 2.6rem); line-height: 1.1 }
+
+hgroup {
+  position: relative;
+  padding: 1.1rem 3.4rem 0;
+  text-align: center;
+  text-shadow: 0 2px 6px #2a1840;
+}
+
+h1 {
+  margin: 0;
+  outline: none;
+  color: white;
+  font-size: clamp(1.4rem, 4vw, 2.6rem);
+  line-height: 1.1;
+}
+
 hgroup p { margin: 0.3rem 0 0; color: white; font-size: clamp(0.9rem, 2vw, 1.1rem) }
 
-.pages { display: grid; grid-template-columns: minmax(0, 1fr); gap: 1.5rem; max-width: 72rem; margin: auto; padding: 1.2rem 1.2rem 3rem }
-.others { display: grid; grid-template-columns: repeat(auto-fit, minmax(min(21rem, 100%), 1fr)); gap: 1.2rem 3rem }
-ol { display: grid; grid-template-columns: repeat(6, minmax(0, 1fr)); margin: 0; padding: 0; list-style: none }
+.pages {
+  display: grid;
+  grid-template-columns: minmax(0, 1fr);
+  gap: 1.5rem;
+  max-width: 72rem;
+  margin: auto;
+  padding: 1.2rem 1.2rem 3rem;
+}
+
+.others {
+  display: grid;
+  grid-template-columns: repeat(auto-fit, minmax(min(21rem, 100%), 1fr));
+  gap: 1.2rem 3rem;
+}
+
+ol {
+  display: grid;
+  grid-template-columns: repeat(6, minmax(0, 1fr));
+  margin: 0;
+  padding: 0;
+  list-style: none;
+}
+
 li { margin: 0; background: white; box-shadow: 0 2px 8px #33222b33; text-align: center }
 
-.total { display: flex; flex-wrap: wrap; align-items: baseline; gap: 0 0.7rem; margin-bottom: 0.7rem }
+.total {
+  display: flex;
+  flex-wrap: wrap;
+  align-items: baseline;
+  gap: 0 0.7rem;
+  margin-bottom: 0.7rem;
+}
+
 h2 { margin: 0; font-size: 1.15rem }
 .about { flex: 1; color: var(--faded-ink); font-size: 0.9rem }
 .total strong { font: 700 1.15rem var(--font-heading); white-space: nowrap }

@@ -68,3 +68,10 @@ test "each print shows its own attraction" {
   lobster = middle_of_print(tab, 5)
   expect lobster.r > lobster.g + 80
 }
+
+test "on a phone, a new road starts at the top of the page" {
+  tab = reopen_road_66("PPPPPP")
+  tab.resize(360, 560)
+  choose(tab, "Drive a new road")
+  expect tab.bounding_box(css(".stage")).y == 0.0
+}

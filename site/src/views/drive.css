@@ -28,7 +28,15 @@
 .aside { margin: 0; font: italic 1.2rem var(--font-heading); text-align: center }
 
 .glovebox { display: grid; grid-area: glovebox; align-content: center; gap: 0.6rem }
-.visor { position: absolute; inset: 0.7rem 0.7rem auto; display: flex; align-items: center; justify-content: center; gap: 0.4rem }
+
+.visor {
+  position: absolute;
+  inset: 0.7rem 0.7rem auto;
+  display: flex;
+  align-items: center;
+  justify-content: center;
+  gap: 0.4rem;
+}
 
 .warning-light {
   position: absolute;
@@ -43,11 +51,23 @@
   text-align: center;
 }
 
-.flash { position: absolute; inset: 0; background: white; opacity: 0; animation: flash 0.7s ease-out }
+.flash {
+  position: absolute;
+  inset: 0;
+  background: white;
+  opacity: 0;
+  animation: flash 0.7s ease-out;
+}
+
 @keyframes flash { from { opacity: 1 } }
 
 @media (max-width: 900px), (max-height: 520px) {
-  .dashboard { grid-template: "card card" "film glovebox" / 1fr 1fr; gap: 0.6rem 1rem; padding: 0.6rem }
+  .dashboard {
+    grid-template: "card card" "film glovebox" / 1fr 1fr;
+    gap: 0.6rem 1rem;
+    padding: 0.6rem;
+  }
+
   .glovebox { gap: 0.3rem }
 }
 

@@ -33,7 +33,15 @@ p { margin: 0 }
 li:last-child .possible { background: var(--gold) }
 
 .verdict { display: grid; gap: 0.1rem; text-align: center }
-.rating { display: flex; align-items: center; justify-content: center; gap: 0.6rem; font-size: 1.35rem }
+
+.rating {
+  display: flex;
+  align-items: center;
+  justify-content: center;
+  gap: 0.6rem;
+  font-size: 1.35rem;
+}
+
 .stars { display: flex; color: #33222b33 }
 .stars :global(svg) { width: 1.1em; height: 1.1em }
 .stars :global(.earned) { color: #b9770e; fill: var(--gold) }
@@ -41,7 +49,14 @@ li:last-child .possible { background: var(--gold) }
 .lesson { color: var(--faded-ink); font-size: 0.9rem }
 
 .choices { display: grid; grid-template-columns: 1fr 1fr; gap: 0.6rem }
-.choices button { min-height: 2.9rem; font-size: 1.05rem; font-weight: 700; touch-action: manipulation }
+
+.choices button {
+  min-height: 2.9rem;
+  font-size: 1.05rem;
+  font-weight: 700;
+  touch-action: manipulation;
+}
+
 .choices button[aria-disabled="true"] { opacity: 0.4 }
 
 @media (max-width: 1150px) {

@@ -75,13 +75,34 @@ ol, ul { margin: 0; padding: 0; list-style: none }
 @media (max-width: 900px), (max-height: 520px) {
   .film { gap: 0.3rem }
   .film ol { grid-template-columns: repeat(6, 1fr); gap: 0.35rem }
-  .notebook { grid-template-columns: repeat(5, 1fr); font-size: 0.66rem; line-height: 1.2; text-align: center }
-  .notebook li { display: grid; justify-content: center; align-content: space-between; padding: 0.2rem 0.1rem; border-left: 0; border-top: 0.25rem solid }
+
+  .notebook {
+    grid-template-columns: repeat(5, 1fr);
+    font-size: 0.66rem;
+    line-height: 1.2;
+    text-align: center;
+  }
+
+  .notebook li {
+    display: grid;
+    justify-content: center;
+    align-content: space-between;
+    padding: 0.2rem 0.1rem;
+    border-left: 0;
+    border-top: 0.25rem solid;
+  }
+
   .notebook small { font-size: inherit }
 }
 
 @media (max-width: 560px), (max-height: 520px) {
-  .odometer { flex-direction: column; align-items: stretch; gap: 0.25rem; padding: 0.1rem 1rem 0.65rem }
+  .odometer {
+    flex-direction: column;
+    align-items: stretch;
+    gap: 0.25rem;
+    padding: 0.1rem 1rem 0.65rem;
+  }
+
   .mile { width: auto; font-size: 0.75rem; text-align: center }
   .track { flex: none }
 }

@@ -1,8 +1,24 @@
-section { display: grid; grid-template-columns: minmax(0, 1fr); gap: 0.6rem; padding-top: 1.2rem; border-top: 2px dashed #33222b33 }
+section {
+  display: grid;
+  grid-template-columns: minmax(0, 1fr);
+  gap: 0.6rem;
+  padding-top: 1.2rem;
+  border-top: 2px dashed #33222b33;
+}
+
 h2 { margin: 0; font-size: 1.6rem }
 .chart { width: 100% }
 
-ul { display: flex; flex-wrap: wrap; gap: 0.3rem 1.3rem; margin: 0; padding: 0; font-size: 0.9rem; list-style: none }
+ul {
+  display: flex;
+  flex-wrap: wrap;
+  gap: 0.3rem 1.3rem;
+  margin: 0;
+  padding: 0;
+  font-size: 0.9rem;
+  list-style: none;
+}
+
 li { display: flex; align-items: center; gap: 0.4rem; margin: 0 }
 .legend { justify-content: center; color: var(--faded-ink) }
 
