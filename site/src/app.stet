@@ -1,10 +1,14 @@
 import ./rules/results { Results }
 import ./rules/road { RoadNumber, deal }
 import ./rules/trip { Move, replay }
+import ./sound
 import ./travels
 import ./views/album { Album }
 import ./views/drive { Drive }
 import ./views/front_page { FrontPage }
+
+// Nothing else writes to the browser's storage, so no screen can reach around the logbook.
+claim never uses Storage.set except [travels.set_out, travels.record, sound.toggle]
 
 view Page() {
   if travels.road_number is some(number) and travels.book.roads.get(number) is some(moves) {

@@ -2,10 +2,18 @@
 // a reload, the Back button nor a second tab gives a way to turn back.
 import json { Json }
 import ./road { RoadNumber, deal }
-import ./trip { Move, Trip, replay }
+import ./trip { Move, Trip, begins_with, more_moves_never_go_back, replay }
 
 // The roads are in the order that they were begun.
 pub type Logbook { pub readonly roads: Map<RoadNumber, List<Move>> = Map() }
+  claim every method { @grew_from(old self) }
+
+// Every road is still there, and its moves have only been added to.
+spec fn Logbook.grew_from(self, earlier: Logbook) -> Bool {
+  every number, moves in earlier.roads {
+    @roads.get(number) is some(now) and begins_with(now, moves)
+  }
+}
 
 pub Logbook is Json
 
@@ -15,6 +23,13 @@ pub fn Logbook.new() -> Logbook { Logbook {} }
 pub fn Logbook.begin(edit self, number: RoadNumber) {
   claim @roads.has(number)
   claim every begun, moves in old @roads { @roads.get(begun) == moves }
+
+  // A new road starts with no moves, at the end of the list, and no other road is added.
+  claim if (old @roads).has(number) {
+    identical(self, old self)
+  } else {
+    @roads.get(number) == some([]) and @roads.keys() == (old @roads).keys() + [number]
+  }
 
   if not @roads.has(number) { @roads[number] = [] }
 }
@@ -27,11 +42,28 @@ pub fn Logbook.record(edit self, number: RoadNumber, moves_seen: Int, move: Move
       == if begun == number and moves.size == moves_seen { moves + [move] } else { moves }
   }
 
+  claim @roads.keys() == (old @roads).keys()
+
   if edit @roads.get(number) is some(moves) and moves.size == moves_seen { moves.push(move) }
 }
 
 pub fn Logbook.trip_on(self, number: RoadNumber) -> Trip? {
+  claim (result is none) == not @roads.has(number)
+  claim if @roads.get(number) is some(moves) { result == replay(deal(number), moves) }
+
   replay(deal(number), try @roads.get(number))
+}
+
+// However a logbook grows, each of its trips is still there, and has only gone on.
+pub proof fn growing_never_turns_back(earlier: Logbook, later: Logbook, number: RoadNumber) {
+  require later.grew_from(earlier)
+  claim if earlier.trip_on(number) is some(before) {
+    later.trip_on(number) is some(now) and now.carries_on_from(before)
+  }
+
+  if earlier.roads.get(number) is some(moves) and later.roads.get(number) is some(more) {
+    more_moves_never_go_back(deal(number), moves, more)
+  }
 }
 
 test "a move that was chosen at an earlier exit is dropped" {

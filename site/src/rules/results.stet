@@ -16,6 +16,8 @@ pub type Results {
   claim @truckers.score() >= @yours.score() and @truckers.score() >= @rivals.score()
 
 pub fn Results.new(road: Road, moves: [Move]) -> Results {
+  claim result.road == road and result.yours == replay(road, moves)
+
   yours = replay(road, moves)
   rivals = rival.drive(road)
   proof trucker.is_never_beaten(road, yours)

@@ -39,7 +39,13 @@ pub type Trip {
   claim every stop in @stops { stop < @exit or (stop == @exit and @is_parked) }
   claim if @is_parked { @exit < exit_count and @film > 0 and @stops.has(@exit) }
 
+  // Passed attractions never return, whichever method is called.
+  claim every method { @carries_on_from(old self) }
+
 pub fn Trip.new(take road: Road) -> Trip {
+  claim result.is_on(road) and result.exit == 0 and not result.is_parked
+  claim result.stops.is_empty() and result.album.is_empty()
+
   Trip { road, exit: 0, is_parked: false, film: exposures, stops: [], album: [] }
 }
 
@@ -149,12 +155,64 @@ pub proof fn outlook_keeps_secrets(a: Trip, b: Trip) {
   claim a.outlook() == b.outlook()
 }
 
+pub spec fn Trip.after(self, move: Move) -> Trip {
+  var next = copy self
+  _ = next.make(move)
+  next
+}
+
+// Whether this trip has only gone on from the earlier one. It keeps every photo and stop, and has
+// gained none at an exit that had been passed.
+pub spec fn Trip.carries_on_from(self, earlier: Trip) -> Bool {
+  @road == earlier.road
+    and @exit >= earlier.exit
+    and (if @exit == earlier.exit and earlier.is_parked { @is_parked })
+    and only_adds(earlier.album, @album, earlier.exit)
+    and only_adds(earlier.stops, @stops, earlier.exit)
+}
+
+spec fn only_adds(before: [Exit], now: [Exit], first_open: Int) -> Bool {
+  before.size <= now.size
+    and (every place in 0..before.size { now[place] == before[place] })
+    and (every place in before.size..now.size { now[place] >= first_open })
+}
+
+// The trip that comes of making each of these moves in turn.
+pub spec fn trip_of(road: Road, moves: [Move]) -> Trip {
+  latest = moves.last() else return Trip(road)
+  trip_of(road, moves[..moves.size - 1]).after(latest)
+}
+
 // Moves that aren't allowed are skipped, so any list makes a fair trip.
 pub fn replay(road: Road, moves: [Move]) -> Trip {
   claim result.is_on(road)
+  claim result == trip_of(road, moves)
 
   var trip = Trip(road)
-  for move in moves { _ = trip.make(move) }
+  for made, move in moves {
+    invariant trip.is_on(road) and trip == trip_of(road, moves[..made])
+
+    _ = trip.make(move)
+  }
 
   trip
+}
+
+// A reload replays the saved moves. However many have been added since, it never turns back.
+pub proof fn more_moves_never_go_back(road: Road, earlier: List<Move>, later: List<Move>) {
+  require begins_with(later, earlier)
+  claim replay(road, later).carries_on_from(replay(road, earlier))
+
+  each_move_carries_on(road, later, earlier.size)
+}
+
+pub spec fn begins_with(moves: [Move], start: [Move]) -> Bool {
+  start.size <= moves.size and moves[..start.size] == start
+}
+
+proof fn each_move_carries_on(road: Road, moves: [Move], made: Int) {
+  require 0 <= made <= moves.size
+  claim trip_of(road, moves).carries_on_from(trip_of(road, moves[..made]))
+
+  if made < moves.size { each_move_carries_on(road, moves[..moves.size - 1], made) }
 }
