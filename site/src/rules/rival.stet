@@ -1,7 +1,7 @@
 // Aunt Prudence, the sensible rival. She drives the same road with her own film and notebook, and
 // makes each choice from an Outlook alone.
 import ./outlook { Outlook }
-import ./road { Road, exit_count }
+import ./road { Exit, Road, exit_count, mile_of }
 import ./trip { Move, Trip, exposures }
 
 // The fewest stars that she'll spend an exposure on. She wants one fewer every ten miles, and takes
@@ -23,7 +23,45 @@ pub proof fn standards_only_fall(exits_left: Int, film: Int) {
   claim standard(exits_left - 1, film) <= standard(exits_left, film)
 }
 
+// The rule as the player is told it, in miles: 8 stars at first, and one fewer every ten miles.
+pub proof fn standards_fall_with_the_miles(exit: Exit, film: Int) {
+  require 1 <= film <= exposures
+
+  spec exits_left = exit_count - exit
+  claim standard(exits_left, film) == if exits_left <= film { 1 } else { 8 - mile_of(exit) / 10 }
+
+  // Ten miles on, which is four exits, she wants less than she did, unless she'd take anything.
+  claim if exits_left > max(film, 4) {
+    every film_then in 1..=film {
+      standard(exits_left - 4, film_then) < standard(exits_left, film)
+    }
+  }
+}
+
 pub fn choose(outlook: Outlook) -> Move {
+  spec bar = standard(outlook.exits_left, outlook.film)
+
+  // Once parked, she photographs what meets her standard. She settles for less only if she hasn't
+  // the gas to use all her film elsewhere.
+  claim if outlook.stars is some(stars) {
+    result == if stars >= bar or outlook.stops_left < outlook.film { :take_photo } else { :leave }
+  }
+
+  // On the highway, she stops if the middle of the range meets her standard. With gas to spare,
+  // she allows it half a star.
+  claim if outlook.stars is none {
+    twice_the_shortfall = 2 * bar - outlook.range().low - outlook.range().high
+    is_worth_a_stop =
+      twice_the_shortfall <= 0 or (twice_the_shortfall == 1 and outlook.stops_left > outlook.film)
+    result == if is_worth_a_stop { :pull_in } else { :drive_past }
+  }
+
+  // So she never passes a sure thing, or spends gas on what can't be good enough.
+  claim if outlook.stars is none and outlook.range().low <= outlook.range().high {
+    (if outlook.range().low >= bar { result == :pull_in })
+      and (if outlook.range().high < bar { result == :drive_past })
+  }
+
   wanted = standard(outlook.exits_left, outlook.film)
   has_spare_stop = outlook.stops_left > outlook.film
   if outlook.stars is some(stars) {
