@@ -17,6 +17,7 @@ pub type Results {
 
 pub fn Results.new(road: Road, moves: [Move]) -> Results {
   claim result.road == road and result.yours == replay(road, moves)
+  claim result.rivals == rival.drive(road) and result.truckers == trucker.drive(road)
 
   yours = replay(road, moves)
   rivals = rival.drive(road)

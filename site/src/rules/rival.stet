@@ -2,7 +2,7 @@
 // makes each choice from an Outlook alone.
 import ./outlook { Outlook }
 import ./road { Exit, Road, exit_count, mile_of }
-import ./trip { Move, Trip, exposures }
+import ./trip { Move, Trip, exposures, outlook_keeps_secrets }
 
 // The fewest stars that she'll spend an exposure on. She wants one fewer every ten miles, and takes
 // whatever comes once there are no more exits than exposures.
@@ -76,8 +76,19 @@ pub fn choose(outlook: Outlook) -> Move {
   if range.low + range.high + benefit_of_doubt >= 2 * wanted { :pull_in } else { :drive_past }
 }
 
+// How a trip ends if each move from here on is the one that she chooses from its outlook.
+spec fn played_out(trip: Trip) -> Trip {
+  claim result.carries_on_from(trip)
+  decreases trip.moves_to_go()
+
+  outlook = trip.outlook() else return trip
+  played_out(trip.after(choose(outlook)))
+}
+
 pub fn drive(road: Road) -> Trip {
   claim result.is_on(road)
+  claim result == played_out(Trip(road))
+  claim terminates
 
   // However poor the road, she comes home with all six photos.
   claim result.is_over() and result.album.size == exposures
@@ -86,9 +97,51 @@ pub fn drive(road: Road) -> Trip {
   while trip.outlook() is some(outlook) {
     invariant trip.is_on(road) and trip.film <= exit_count - trip.exit
     invariant trip.film <= trip.stops_left() + (if trip.is_parked { 1 } else { 0 })
+    invariant played_out(trip) == played_out(Trip(road))
+    decreases trip.moves_to_go()
 
     _ = trip.make(choose(outlook))
   }
 
   trip
+}
+
+// She sees only what you could see. Take two roads that look the same from the highway as far as
+// some exit, and that agree on the worth of what she has stopped at before it. However else they
+// differ, she takes that exit on both or on neither. If it's worth the same on both, she also makes
+// the same choice about the photo.
+pub proof fn never_peeks(a: Road, b: Road, here: Exit) {
+  require every exit in 0..=here { a.sighting(exit) == b.sighting(exit) }
+  require every stop in drive(a).stops {
+    if stop < here { a.stars(stop) == b.stars(stop) }
+  }
+
+  claim drive(a).stops.has(here) == drive(b).stops.has(here)
+  claim if a.stars(here) == b.stars(here) { drive(a).album.has(here) == drive(b).album.has(here) }
+
+  stays_in_step(a, b, Trip(a), Trip(b), here)
+}
+
+// This follows her along both roads at once, a move at a time.
+proof fn stays_in_step(a: Road, b: Road, on_a: Trip, on_b: Trip, here: Exit) {
+  require on_a.is_on(a) and on_b.is_on(b)
+  require on_a.exit == on_b.exit and on_a.is_parked == on_b.is_parked
+  require on_a.stops == on_b.stops and on_a.album == on_b.album
+  require every exit in 0..=here { a.sighting(exit) == b.sighting(exit) }
+  require every stop in played_out(on_a).stops {
+    if stop < here { a.stars(stop) == b.stars(stop) }
+  }
+
+  claim played_out(on_a).stops.has(here) == played_out(on_b).stops.has(here)
+  claim if a.stars(here) == b.stars(here) {
+    played_out(on_a).album.has(here) == played_out(on_b).album.has(here)
+  }
+
+  decreases on_a.moves_to_go()
+
+  outlook = on_a.outlook() else return
+  if on_a.exit > here { return }
+  if on_a.exit == here and on_a.is_parked and a.stars(here) != b.stars(here) { return }
+  outlook_keeps_secrets(on_a, on_b)
+  stays_in_step(a, b, on_a.after(choose(outlook)), on_b.after(choose(outlook)), here)
 }

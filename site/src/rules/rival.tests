@@ -12,6 +12,16 @@ test "her trip on road 66, worked out by hand" {
   expect trip.score() == 8 + 9 + 6 + 10 + 5 + 7
 }
 
+// At exit 32, a stranger's billboard says 9 and the attraction looks like 5, so it could be worth 3
+// to 8. She wants 5. It's really a 3, which only peeking would have told her.
+test "on road 181 she's lured off by a dud, with exits to spare" {
+  road = deal(181)
+  expect (mile_of(12), road.sighting(12).boast, road.sighting(12).looks, road.stars(12))
+    == (32, 9, 5, 3)
+  expect drive(road).stops == [0, 3, 5, 9, 10, 12, 13]
+  expect drive(road).album == [0, 3, 5, 9, 10, 13]
+}
+
 test "what lies ahead doesn't change what she does before she gets there" (
   number: RoadNumber,
   other: RoadNumber,

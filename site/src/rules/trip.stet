@@ -161,6 +161,11 @@ pub spec fn Trip.after(self, move: Move) -> Trip {
   next
 }
 
+// Every move that's allowed makes this smaller, so no trip goes on forever.
+pub spec fn Trip.moves_to_go(self) -> Int {
+  2 * (exit_count - @exit) - (if @is_parked { 1 } else { 0 })
+}
+
 // Whether this trip has only gone on from the earlier one. It keeps every photo and stop, and has
 // gained none at an exit that had been passed.
 pub spec fn Trip.carries_on_from(self, earlier: Trip) -> Bool {
