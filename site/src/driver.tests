@@ -65,11 +65,13 @@ pub fn moves_of(plan: Str) -> List<Move> {
   moves
 }
 
-// Opens road 66 as if this plan had been driven on an earlier visit.
-pub fn reopen_road_66(plan: Str) -> BrowserTab {
+pub fn reopen_road_66(plan: Str) -> BrowserTab { reopen_road(66, plan) }
+
+// Opens a road as if this plan had been driven on an earlier visit.
+pub fn reopen_road(number: Int, plan: Str) -> BrowserTab {
   tab = open_still("/")
-  tab.store(:local, "logbook", "\{\"roads\":[[66,{json.encode(moves_of(plan))}]]}")
-  tab.visit("/?road=66")
+  tab.store(:local, "logbook", "\{\"roads\":[[{number},{json.encode(moves_of(plan))}]]}")
+  tab.visit("/?road={number}")
   wait(1s)
   tab
 }

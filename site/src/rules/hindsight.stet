@@ -26,6 +26,14 @@ pub data Recap {
 }
 
 pub fn recaps(results: Results) -> List<Recap> {
+  claim result.size == exit_count
+  claim every exit in 0..exit_count { tells_the_truth(result[exit], results, exit) }
+
+  // The standard beside an exit is one that she went by: she left only what fell short of it.
+  claim every recap in result {
+    if recap.rivals == :stopped { recap.standard is some(wanted) and recap.stars < wanted }
+  }
+
   all_exits.map(exit => {
     sighting = results.road.sighting(exit)
     film = exposures - results.rivals.album.count(photo => photo < exit)
@@ -41,6 +49,24 @@ pub fn recaps(results: Results) -> List<Recap> {
       standard: if film > 0 { rival.standard(exit_count - exit, film) } else { none },
     }
   })
+}
+
+spec fn tells_the_truth(recap: Recap, results: Results, exit: Exit) -> Bool {
+  truth = results.road.attractions[exit]
+  recap.mile == mile_of(exit)
+    and recap.kind == truth.kind
+    and recap.owner == truth.owner
+    and recap.stars == truth.stars
+    and recap.boast == truth.stars + results.road.habit(truth.owner)
+    and describes(recap.yours, results.yours, exit)
+    and describes(recap.rivals, results.rivals, exit)
+    and describes(recap.truckers, results.truckers, exit)
+    and recap.standard == rival.standard_at(results.rivals, exit)
+}
+
+spec fn describes(shown: Outcome, trip: Trip, exit: Exit) -> Bool {
+  (shown == :photographed) == trip.album.has(exit)
+    and (shown == :passed) == not trip.stops.has(exit)
 }
 
 fn outcome(trip: Trip, exit: Exit) -> Outcome {

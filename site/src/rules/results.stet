@@ -11,6 +11,7 @@ pub type Results {
   pub readonly truckers: Trip,
 }
   claim @yours.is_on(@road) and @rivals.is_on(@road) and @truckers.is_on(@road)
+  claim @rivals.is_over() and rival.left_only_duds(@road, @rivals)
 
   // The all-knowing score is never below yours, or the rival's.
   claim @truckers.score() >= @yours.score() and @truckers.score() >= @rivals.score()

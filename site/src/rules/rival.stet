@@ -76,6 +76,21 @@ pub fn choose(outlook: Outlook) -> Move {
   if range.low + range.high + benefit_of_doubt >= 2 * wanted { :pull_in } else { :drive_past }
 }
 
+// Her standard as she came to an exit, or none if she had no film by then.
+pub spec fn standard_at(trip: Trip, exit: Exit) -> Int? {
+  film = exposures - trip.album.count(photo => photo < exit)
+  if film == 0 { none } else { standard(exit_count - exit, film) }
+}
+
+// Whatever she stopped at and left without a photo was below her standard at that exit.
+pub spec fn left_only_duds(road: Road, trip: Trip) -> Bool {
+  every stop in trip.stops {
+    if stop < trip.exit and not trip.album.has(stop) {
+      standard_at(trip, stop) is some(wanted) and road.stars(stop) < wanted
+    }
+  }
+}
+
 // How a trip ends if each move from here on is the one that she chooses from its outlook.
 spec fn played_out(trip: Trip) -> Trip {
   claim result.carries_on_from(trip)
@@ -88,6 +103,7 @@ spec fn played_out(trip: Trip) -> Trip {
 pub fn drive(road: Road) -> Trip {
   claim result.is_on(road)
   claim result == played_out(Trip(road))
+  claim left_only_duds(road, result)
   claim terminates
 
   // However poor the road, she comes home with all six photos.
@@ -98,6 +114,7 @@ pub fn drive(road: Road) -> Trip {
     invariant trip.is_on(road) and trip.film <= exit_count - trip.exit
     invariant trip.film <= trip.stops_left() + (if trip.is_parked { 1 } else { 0 })
     invariant played_out(trip) == played_out(Trip(road))
+    invariant left_only_duds(road, trip)
     decreases trip.moves_to_go()
 
     _ = trip.make(choose(outlook))

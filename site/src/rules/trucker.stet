@@ -17,11 +17,13 @@ fn best_from(road: Road, exit: Int, film: Int) -> Int {
 pub fn drive(road: Road) -> Trip {
   claim result.is_over() and result.is_on(road)
   claim result.score() == best_from(road, 0, exposures)
+  claim terminates
 
   var trip = Trip(road)
   while not trip.is_over() {
     invariant trip.is_on(road) and not trip.is_parked and trip.stops.size == trip.album.size
     invariant trip.score() + best_from(road, trip.exit, trip.film) == best_from(road, 0, exposures)
+    decreases exit_count - trip.exit
 
     with_photo = road.stars(trip.exit) + best_from(road, trip.exit + 1, trip.film - 1)
     if with_photo >= best_from(road, trip.exit + 1, trip.film) {

@@ -1,5 +1,5 @@
 import test_tabs { BrowserTab, TestColor, css, wait }
-import ../driver { reopen_road_66 }
+import ../driver { reopen_road, reopen_road_66 }
 
 with test_tabs
 
@@ -59,4 +59,25 @@ test "the chart draws the same figures, and follows the window's width" {
     expect marks.map(it => if it == gold { "P" } else if it == teal { "s" } else { "-" }).join("")
       == expected
   }
+}
+
+// She comes to exit 34 with three exposures and three exits left, and so settles for a 2.
+test "on road 227, the table and the chart drop her standard to 1 when she runs short of exits" {
+  tab = reopen_road(227, "PPPPPP")
+  tab.resize(1200, 1600)
+  tab.click("Every exit, as a table")
+  wait(1s)
+  standards = [8, 8, 8, 8, 7, 7, 7, 7, 6, 6, 6, 6, 5, 1, 1, 1]
+  expect initials(column_of(tab, 7)) == "--P---P--sP--PPP"
+  expect column_of(tab, 8) == standards.map(it => "{it}").join(" ")
+  for exit, standard in standards { expect heights_of_standard(tab, exit) == [standard] }
+}
+
+// The line is looked for beside the bar, where nothing else is drawn.
+fn heights_of_standard(tab: BrowserTab, exit: Int) -> List<Int> {
+  column = (tab.bounding_box(css(".chart")).width - 66.0) / 16.0
+  [1, 5, 6, 7, 8].filter(stars => {
+    color = tab.color_at(css(".chart"), 66.0 + column * F64(exit) + 4.0, 264.0 - 13.0 * F64(stars))
+    (color.r, color.g, color.b) == dark and color.a == 255
+  })
 }
