@@ -11,6 +11,16 @@ pub data Site { exit: Exit, sighting: Sighting, stars: Stars? }
 const blur_from_highway = 0.35
 
 pub fn sites_near(position: F64, road: Road, trip: Trip) -> List<Site> {
+  claim every near in result {
+    near.sighting == road.sighting(near.exit) and near.is_visited() == trip.stops.has(near.exit)
+  }
+
+  claim if trip.is_on(road) {
+    every near in result {
+      if near.stars is some(stars) { stars == road.stars(near.exit) }
+    }
+  }
+
   route.exits_near(position).map(exit => {
     Site { exit, sighting: road.sighting(exit), stars: trip.stars_seen(exit) }
   })
@@ -42,6 +52,11 @@ pub fn Site.is_visited(self) -> Bool { @stars is not none }
 // It sharpens all the way to the exit, but is only clear from the end of the side road. On the way
 // there, it swells or shrinks from what it looked like to what it is.
 pub fn Site.appearance(self, position: F64) -> Appearance {
+  // Unless the driver has pulled in, it's never in focus, and is only as good as it looks.
+  claim if not @is_visited() and position.is_finite() {
+    result.blur >= 0.3 and result.stars == F64(@sighting.looks)
+  }
+
   along = position - route.choosing_point(@exit)
   hazy = lerp(1.0, blur_from_highway, smooth_step(-route.sight_distance, 0.0, along))
   clarity = if @is_visited() { smooth_step(8.0, route.parking_offset - 4.0, along) } else { 0.0 }

@@ -163,3 +163,26 @@ test "the canvas shows this exit's billboard, and then its attraction in focus" 
   lobsters_belly = TestColor { r: 0xff, g: 0x9a, b: 0x6b, a: 255 }
   expect color_in_view(tab, 259.0, -80.0, is_parked: true) == lobsters_belly
 }
+
+// Every sculpture is outlined in dark ink, which only shows as a line when it's in focus. This goes
+// along a row of the view, and returns the greatest change in red between points two units apart.
+fn hardest_edge(tab: BrowserTab, from: Int, to: Int, y: F64, is_parked: Bool = false) -> Int {
+  reds = List.filled_by(
+    to - from,
+    step => color_in_view(tab, F64(from + step), y, is_parked: is_parked).r,
+  )
+  List.filled_by(reds.size - 2, step => (reds[step + 2] - reds[step]).abs()).max() else 0
+}
+
+test "from the highway the canvas shows a blur, which has hard edges only once the car has parked" {
+  tab = reopen_road_66("---------")
+  tab.resize(1280, 720)
+  wait(1s)
+
+  // The lobster is there to be seen, but the row through its left claw has no outline.
+  claw = color_in_view(tab, 200.0, -70.0)
+  expect claw.r > claw.g + 80
+  expect hardest_edge(tab, 170, 220, -70.0) < 50
+  choose(tab, "Take the exit")
+  expect hardest_edge(tab, 90, 140, -190.0, is_parked: true) > 150
+}
