@@ -11,6 +11,11 @@ import ./route
 pub data Photo { key exit: Exit, kind: Kind, stars: Stars }
 
 pub fn photos_of(road: Road, album: [Exit]) -> List<Photo> {
+  claim result.size == album.size
+  claim every place, exit in album {
+    result[place] == Photo { exit, kind: road.sighting(exit).kind, stars: road.stars(exit) }
+  }
+
   album.map(exit => Photo { exit, kind: road.attractions[exit].kind, stars: road.stars(exit) })
 }
 

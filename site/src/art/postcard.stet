@@ -49,9 +49,15 @@ fn draw_print(pen: Pen, taken: Photo?) {
     placed(pen, corner, corner - 25.0, 1.0, () => draw_photo(pen, shown, print_side))
   }
 
-  caption = taken.map(it => "{it.kind.title}, {it.stars}★") else "Never taken"
-  write(pen, caption, ink, "italic 25px {slab_font}", 0, 158, room: print_side)
+  write(pen, caption(taken), ink, "italic 25px {slab_font}", 0, 158, room: print_side)
 }
+
+fn caption(taken: Photo?) -> Text {
+  taken.map(it => "{it.kind.title}, {it.stars}★") else "Never taken"
+}
+
+expect caption(Photo { exit: 3, kind: :dinosaur, stars: 9 }) == "Concrete Dinosaur, 9★"
+expect caption(none) == "Never taken"
 
 test "the postcard gives all three scores" {
   expect score_line(Results(road.deal(66), [:pull_in, :take_photo]))
