@@ -38,6 +38,15 @@ pub fn range_by_billboard(sighting: Sighting, habit: Habit?) -> StarRange {
 
 // The ratings that fit both clues.
 pub fn Outlook.range(self) -> StarRange {
+  // It's no wider than the clues allow: a rating is in it just if some haze and habit explain them.
+  claim every stars: Int {
+    added = @sighting.boast - stars
+    result.has(stars)
+      == (1 <= stars <= most_stars
+        and (@sighting.looks - stars).abs() <= thickest_haze
+        and (if @habit is some(known) { added == known } else { 0 <= added <= worst_habit }))
+  }
+
   looks = range_by_looks(@sighting)
   billboard = range_by_billboard(@sighting, @habit)
   StarRange { low: max(looks.low, billboard.low), high: min(looks.high, billboard.high) }

@@ -30,6 +30,16 @@ pub fn Results.new(road: Road, moves: [Move]) -> Results {
 pub type Standing = perfect | ahead(by: Int) | level | behind(by: Int)
 
 pub fn Results.standing(self) -> Standing {
+  spec mine = @yours.score()
+  spec hers = @rivals.score()
+  spec best = @truckers.score()
+  claim match result {
+    :perfect => mine == best
+    :ahead(lead) => hers < mine < best and hers + lead == mine
+    :level => hers == mine and mine < best
+    :behind(gap) => mine < hers and mine + gap == hers
+  }
+
   lead = @yours.score() - @rivals.score()
   if @yours.score() == @truckers.score() { return :perfect }
   if lead > 0 { :ahead(lead) } else if lead == 0 { :level } else { :behind(-lead) }

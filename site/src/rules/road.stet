@@ -52,6 +52,10 @@ pub fn Road.sighting(self, exit: Exit) -> Sighting {
   claim result.boast == @stars(exit) + @habit(result.owner)
   claim (result.looks - @stars(exit)).abs() <= thickest_haze
 
+  // It's the haze that's seen, and not the truth, unless that would be off the scale.
+  spec hazy = @stars(exit) + @attractions[exit].haze
+  claim if 1 <= hazy <= most_stars { result.looks == hazy }
+
   Attraction { kind, owner, stars, haze } = @attractions[exit]
   looks = (stars + haze).clamp(1, most_stars)
   Sighting { kind, owner, boast: stars + @habit(owner), looks }

@@ -55,10 +55,17 @@ pub fn Trip.stops_left(self) -> Int { most_stops - @stops.size }
 
 // A trip is over as soon as no further photo could be taken.
 pub fn Trip.is_over(self) -> Bool {
+  claim result
+    == not (@is_parked
+      or (@exit < exit_count and @album.size < exposures and @stops.size < most_stops))
+
   not @is_parked and (@exit == exit_count or @film == 0 or @stops_left() == 0)
 }
 
 pub fn Trip.allows(self, move: Move) -> Bool {
+  // Until the trip is over there are always two choices, and after that there are none.
+  claim result == (not @is_over() and @is_parked == (move is :take_photo | :leave))
+
   match move {
     :drive_past | :pull_in => not @is_parked and not @is_over()
     :take_photo | :leave => @is_parked
@@ -104,7 +111,12 @@ pub fn Trip.make(edit self, move: Move) -> Bool {
   true
 }
 
-pub fn Trip.score(self) -> Int { @album.sum(photo => @road.stars(photo)) }
+// A photo scores what its attraction is really worth, whatever the billboard or the haze said.
+pub fn Trip.score(self) -> Int {
+  claim result == @album.sum(photo => @road.attractions[photo].stars)
+
+  @album.sum(photo => @road.stars(photo))
+}
 
 // Only stopping at an attraction shows what it's worth.
 pub fn Trip.stars_seen(self, exit: Exit) -> Stars? {
@@ -128,6 +140,16 @@ pub fn Trip.outlook(self) -> Outlook? {
 
   // The range that a driver is shown always holds the truth.
   claim if result is some(outlook) { outlook.range().has(@road.stars(@exit)) }
+
+  // It has this exit's clues, the true counts, and the truth only while the car is parked.
+  claim if result is some(outlook) {
+    outlook.sighting == @road.sighting(@exit)
+      and outlook.habit == @habit_learned(outlook.sighting.owner)
+      and outlook.exits_left + @exit == exit_count
+      and outlook.film + @album.size == exposures
+      and outlook.stops_left + @stops.size == most_stops
+      and outlook.stars == if @is_parked { some(@road.stars(@exit)) } else { none }
+  }
 
   if @is_over() { return none }
   sighting = @road.sighting(@exit)
