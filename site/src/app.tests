@@ -19,6 +19,21 @@ test "each trip from the front page is on a new road, and is listed there" {
     == ["Under way, with 6 photos left", "Under way, with 5 photos left"]
 }
 
+// A test's random numbers are the same on every run, so this is the road that comes up first.
+const first_random_road = 99_684
+
+test "a new road is never one that has been driven" {
+  tab = open_still("/")
+  is_driven = each(false, true)
+  if is_driven {
+    tab.store(:local, "logbook", "\{\"roads\":[[{first_random_road},[\"drive_past\"]]]}")
+  }
+
+  choose(tab, "Hit the road")
+  expect (tab.address() == "/?road={first_random_road}") == not is_driven
+  expect tab.is_visible("Exit 2")
+}
+
 test "a link to a road that doesn't exist says so" {
   tab = open_still("/?road={each("0", "100000", "lobster", "-4")}")
   expect tab.is_visible("That link names no road, so you'll get a new one.")

@@ -23,6 +23,8 @@ test "a stop shows the truth, and gives the owner away at their next billboard" 
   choose(tab, "Save the film")
   expect tab.texts(css(".clue"))[0] == "The Colonel says 11, and always adds 6"
   expect tab.texts(css(".clue"))[2] == "So it must be 5 stars"
+  lit = [1, 2, 3].map(row => tab.texts(css(".clues li:nth-child({row}) .possible")).join(""))
+  expect lit == ["5", "45678910", "5"]
 }
 
 test "nothing can be chosen, and the truth isn't told, until the car has arrived" {
