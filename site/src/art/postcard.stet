@@ -15,6 +15,8 @@ pub const height = 1120
 const print_side = 300.0
 
 pub fn draw(pen: Pen, number: RoadNumber, results: Results) {
+  claim write(text: score_line(results)) called
+
   placed(pen, 600, 930, 2.0, () => {
     backdrop.draw(pen, Frame { left: -300.0, right: 300.0, top: -465.0, bottom: 95.0 }, 1.0, 0.0)
   })
@@ -41,6 +43,8 @@ fn score_line(results: Results) -> Text {
 
 // It's centered on the origin.
 fn draw_print(pen: Pen, taken: Photo?) {
+  claim write(text: caption(taken)) called
+
   corner = -print_side / 2.0
   box(pen, "#21142455", corner - 10.0, corner - 32.0, print_side + 30.0, print_side + 80.0)
   box(pen, "white", corner - 15.0, corner - 40.0, print_side + 30.0, print_side + 80.0)

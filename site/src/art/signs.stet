@@ -6,6 +6,10 @@ import ./sculpture { draw_sculpture }
 import ./site { Lettering, Site }
 
 pub fn draw_billboard(pen: Pen, near: Site) {
+  claim write(text: near.lettering().presenter) called
+  claim write(text: near.lettering().title) called
+  claim write(text: near.lettering().boast) called
+
   (color, text) = (near.sighting.owner.color, near.lettering())
   oval(pen, "#4a203022", -10, 0, 160, 7)
   stroke(pen, "#6b4636", 9, "M-110 0V-50M0 0V-50M110 0V-50")
@@ -37,6 +41,8 @@ fn draw_boast(pen: Pen, text: Lettering, color: Str) {
 }
 
 pub fn draw_exit_sign(pen: Pen, near: Site) {
+  claim write(text: near.lettering().exit) called
+
   stroke(pen, "#8b8f99", 4, "M-20 0V-50M20 0V-50")
   box(pen, "white", -38, -104, 76, 60, radius: 7)
   box(pen, "#17744a", -36, -102, 72, 56, radius: 5)

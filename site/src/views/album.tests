@@ -69,6 +69,39 @@ test "each print shows its own attraction" {
   expect lobster.r > lobster.g + 80
 }
 
+// The point is in the attraction's own units, where it stands on the origin.
+fn color_in_photo(tab: BrowserTab, photo: Str, x: F64, y: F64) -> test_tabs.TestColor {
+  unit = tab.bounding_box(photo).width / 440.0
+  tab.color_at(photo, (220.0 + 1.7 * x) * unit, (392.0 + 1.7 * y) * unit)
+}
+
+// Only an attraction of 8 stars or more has balloons, and in a blur they'd be mixed with the sky.
+fn balloons_in(tab: BrowserTab, list: Str) -> List<Bool> {
+  yellow = test_tabs.TestColor { r: 0xff, g: 0xd2, b: 0x3a, a: 255 }
+  List.filled_by(
+    6,
+    i => color_in_photo(tab, css("{list} li:nth-child({i + 1}) canvas"), -102.0, -102.0) == yellow,
+  )
+}
+
+test "each driver's photos are in focus, and show the condition that their stars deserve" {
+  tab = reopen_road_66("sP-PP-P--P----P")
+  tab.resize(1280, 1200)
+  expect balloons_in(tab, ".prints") == [5, 9, 8, 6, 10, 10].map(stars => stars >= 8)
+  expect balloons_in(tab, ".others section:first-child")
+    == [8, 9, 6, 10, 5, 7].map(stars => stars >= 8)
+  expect balloons_in(tab, ".others section:last-child")
+    == [7, 9, 8, 9, 10, 10].map(stars => stars >= 8)
+
+  // Her fourth photo is the lobster, and his second is the dinosaur.
+  lobster =
+    color_in_photo(tab, css(".others section:first-child li:nth-child(4) canvas"), -8.0, -70.0)
+  expect lobster.r > lobster.g + 80
+  dinosaur =
+    color_in_photo(tab, css(".others section:last-child li:nth-child(2) canvas"), -8.0, -70.0)
+  expect dinosaur.g > dinosaur.r + 50
+}
+
 test "on a phone, a new road starts at the top of the page" {
   tab = reopen_road_66("PPPPPP")
   tab.resize(360, 560)

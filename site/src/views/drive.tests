@@ -188,3 +188,27 @@ test "from the highway the canvas shows a blur, which has hard edges only once t
   choose(tab, "Take the exit")
   expect hardest_edge(tab, 90, 140, -190.0, is_parked: true) > 150
 }
+
+// The dinosaur looks like a 6 and is a 9, and it takes 8 stars to have balloons.
+test "parking shows the attraction as it is, and not as it looked" {
+  tab = reopen_road_66("---")
+  tab.resize(1280, 720)
+  wait(1s)
+  choose(tab, "Take the exit")
+  yellow_balloon = TestColor { r: 0xff, g: 0xd2, b: 0x3a, a: 255 }
+  expect color_in_view(tab, 81.0, -116.0, is_parked: true) == yellow_balloon
+}
+
+fn number_plate_after(plan: Str) -> List<TestColor> {
+  tab = reopen_road_66(plan)
+  tab.resize(1280, 720)
+  wait(1s)
+  colors = List.filled_by(40, i => color_in_view(tab, -17.0 + F64(i % 5) * 1.5, 142.0 + F64(i / 5)))
+  tab.close()
+  colors
+}
+
+test "the number plate changes with the film, and not with the gas" {
+  expect number_plate_after("s") == number_plate_after("-")
+  expect number_plate_after("s") != number_plate_after("P")
+}
