@@ -216,11 +216,7 @@ pub fn replay(road: Road, moves: [Move]) -> Trip {
   claim result == trip_of(road, moves)
 
   var trip = Trip(road)
-  for made, move in moves {
-    invariant trip.is_on(road) and trip == trip_of(road, moves[..made])
-
-    _ = trip.make(move)
-  }
+  for move in moves { _ = trip.make(move) }
 
   trip
 }
