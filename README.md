@@ -26,22 +26,43 @@ These are proved for every road and every sequence of moves. The claims are in s
 
 | Rule | Where |
 |-|-|
-| Each photo uses exactly one of the six exposures, and nothing else uses film. | `Trip`, `Trip.make` |
+| Each photo uses exactly one of the six exposures, and nothing else uses film. It scores what its attraction is really worth. | `Trip`, `Trip.make`, `Trip.score` |
 | No move goes back. A photo is of an attraction that the driver stopped at, none is photographed twice, and there are at most eight stops. | `Trip`, `Trip.make` |
+| Both choices are open until the road, the film or the gas runs out, and the trip ends then. | `Trip.allows`, `Trip.is_over` |
 | A billboard says the truth plus its owner's habit. A habit is learned only by stopping at one of that owner's attractions, and is then right. | `Road.sighting`, `Trip.habit_learned` |
-| The range of ratings that's worked out from the clues always holds the truth. | `Trip.outlook` |
-| What a driver knows at an exit doesn't depend on the road ahead, or on the worth of anything that they haven't stopped at, beyond this exit's two clues. The rival's choice is a function of that alone. | `outlook_keeps_secrets`, and the type of `rival.choose` |
-| The rival's standard never rises from one exit to the next, and she ends her trip with six photos. | `standards_only_fall`, `rival.drive` |
-| The all-knowing score is never below yours or the rival's, and comes from a trip that keeps the same rules. | `is_never_beaten`, `Results` |
-| Recording a move only adds it to the end of its own road's list, and a move that was chosen before another tab's is dropped. | `Logbook.record` |
+| The range that's worked out from the clues always holds the truth, and holds no rating that the clues rule out. | `Trip.outlook`, `Outlook.range` |
+| What a driver knows at an exit doesn't depend on the road ahead, or on the worth of anything that they haven't stopped at, beyond this exit's two clues. | `outlook_keeps_secrets` |
+| The rival never peeks. Whether she takes an exit depends only on the clues so far and on what she found at her earlier stops. Whether she takes the photo depends only on those and on what she finds there. | `never_peeks`, `rival.drive` |
+| Her standard is 8 stars, and one fewer every ten miles, or 1 once she has no exit to spare. It never rises. | `standards_fall_with_the_miles`, `standards_only_fall` |
+| She stops where the middle of the range meets her standard, or is half a star short and she has gas to spare. She photographs what meets it, and settles for less only when short of gas. Her trip always ends, with six photos. | `rival.choose`, `rival.drive` |
+| The all-knowing score is never below yours or the rival's, and comes from a trip that keeps the same rules. | `is_never_beaten`, `Results`, `trucker.drive` |
+| The three trips that the album compares are the one that your moves make, the rival's and the trucker's. Who won, and by how much, agrees with their scores. | `Results.new`, `Results.standing` |
+| The figures for the chart and the table are each exit's own, with what each driver did there and the standard that the rival had there. | `recaps` |
+| A new road starts with no moves. Recording a move only adds it to the end of its own road's list, and a move that was chosen before another tab's is dropped. | `Logbook`, `Logbook.begin`, `Logbook.record` |
+| A longer list of moves keeps every photo and stop so far, never goes back, and gains nothing at an exit that was passed. | `replay`, `more_moves_never_go_back`, `growing_never_turns_back` |
+
+These are proved in site/src/art, of what's handed to the canvas:
+
+| Rule | Where |
+|-|-|
+| The scene is given an attraction's worth only where you've stopped. Any other is to be drawn blurred, and only as good as it looks. | `sites_near`, `Site.appearance` |
+| An album's photos are of its own exits, in order, with their true ratings. | `photos_of` |
+| The signs and the postcard are written with the words that were made for them. This rests on Stet's experimental model of a page. | `draw_billboard`, `draw_exit_sign`, `postcard.draw`, `draw_print` |
+
+The compiler also checks that only starting a road, making a move and muting the sound write to the browser's storage.
+
+### Where the proofs stop
+
+No proof says what a view shows or which pixels get painted, or that the page passes the rules the right road and moves. The logbook's proofs are about its value, and not about the browser that keeps it. If storage is full, a reload loses the moves that couldn't be saved. If what's saved is damaged, the logbook starts again. If two tabs save within a few milliseconds, one's move may be lost.
 
 These are only tested:
 
-- The deal uses no card more often than the deck holds it, and a road's number always deals the same road.
-- The rival's choices follow her standard, and her whole trip doesn't change with what she can't see. Both computer drivers do reach the end of their trips.
-- All that the page shows and does. Tests in Chromium read back the clues, the dashboard, the album, the table and sample pixels of the canvases. They try double clicks, held keys, reloads, two tabs, full or damaged storage, and five sizes of screen.
+- The deal uses no card more often than the deck holds it, and each road is dealt as it always has been. Both are tried on all 99,999 roads.
+- The wording of the signs, the warnings and the album's remarks. The warnings are tried with every mix of exits, gas and film.
+- All that the page shows and does, mostly on road 66. Tests in Chromium read back the clues, the dashboard, the album and the table. They try double clicks, held keys, reloads, two tabs, full or damaged storage, and five sizes of screen.
+- What's on the canvases, by sample pixels. An attraction has no hard edge from the highway, and is sharp and in its true condition once you park. The saved postcard has the photos of your own album. The chart has the rival's standard, including on road 227, where she runs short of exits.
 
-The artwork, the placing of text on the canvases and the postcard's layout were checked only by eye. The sounds run in the tests, but nobody has listened to them.
+The artwork and the placing of text on the canvases were checked only by eye. The sounds run in the tests, but nobody has listened to them.
 
 ## The code
 
