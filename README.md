@@ -47,7 +47,7 @@ These are proved in site/src/art, of what's handed to the canvas:
 |-|-|
 | The scene is given an attraction's worth only where you've stopped. Any other is to be drawn blurred, and only as good as it looks. | `sites_near`, `Site.appearance` |
 | An album's photos are of its own exits, in order, with their true ratings. | `photos_of` |
-| The signs and the postcard are written with the words that were made for them. This rests on Stet's experimental model of a page. | `draw_billboard`, `draw_exit_sign`, `postcard.draw`, `draw_print` |
+| A billboard is written with its owner, title and boast, an exit sign with its mile, and the postcard with its captions and scores. Wording them is only tested. This rests on Stet's experimental model of a page. | `draw_billboard`, `draw_exit_sign`, `postcard.draw`, `draw_print` |
 
 The compiler also checks that only starting a road, making a move and muting the sound write to the browser's storage.
 
