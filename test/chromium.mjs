@@ -1,0 +1,103 @@
+// The scripts here do to a real Chromium what a page test can't, such as killing it.
+import { spawn, spawnSync } from "node:child_process";
+import { once } from "node:events";
+import { mkdtempSync, readFileSync, rmSync, writeFileSync } from "node:fs";
+import { createServer } from "node:http";
+import { tmpdir } from "node:os";
+import { extname, join } from "node:path";
+import { setTimeout as sleep } from "node:timers/promises";
+
+const { SITE, SKIP_FILE, CHROME_PATH } = process.env;
+const program = CHROME_PATH ?? "chromium";
+if (spawnSync(program, ["--version"]).error) {
+  writeFileSync(SKIP_FILE, "It needs Chromium, on PATH or at CHROME_PATH.");
+  process.exit(0);
+}
+
+const types = { ".html": "text/html", ".css": "text/css", ".js": "text/javascript" };
+const server = createServer((request, response) => {
+  const { pathname } = new URL(request.url, "http://127.0.0.1");
+  const file = join(SITE, pathname === "/" ? "index.html" : pathname);
+  try {
+    const body = readFileSync(file);
+    response.setHeader("content-type", types[extname(file)] ?? "text/plain").end(body);
+  } catch {
+    response.writeHead(404).end();
+  }
+});
+await once(server.listen(0, "127.0.0.1").unref(), "listening");
+const origin = `http://127.0.0.1:${server.address().port}`;
+
+const profiles = mkdtempSync(join(tmpdir(), "six-photos-"));
+const running = new Set();
+process.on("SIGINT", () => process.exit(1)).on("SIGTERM", () => process.exit(1));
+process.on("exit", () => {
+  for (const child of running) process.kill(-child.pid, "SIGKILL");
+  rmSync(profiles, { recursive: true, force: true, maxRetries: 10 });
+});
+
+// Asks until the answer is the expected one, and fails with the last answer if it never is.
+export async function expectSoon(what, ask, expected) {
+  const deadline = Date.now() + 30_000;
+  for (let answer = await ask(); answer !== expected; answer = await ask()) {
+    if (Date.now() > deadline) throw Error(`${what}: expected ${expected}, but found ${answer}`);
+    await sleep(100);
+  }
+}
+
+// Browsers that are given the same profile share what's on disk. Motion is off, as in driver.tests.
+export async function openBrowser(profile) {
+  const flags = ["--headless", "--remote-debugging-pipe", "--disable-background-networking"];
+  flags.push("--force-prefers-reduced-motion", `--user-data-dir=${join(profiles, profile)}`);
+  if (process.getuid() === 0) flags.push("--no-sandbox");
+  const stdio = ["ignore", "ignore", "ignore", "pipe", "pipe"];
+  const child = spawn(program, flags, { detached: true, stdio });
+  running.add(child);
+
+  const send = connect(child.stdio[3], child.stdio[4]);
+  const { targetId } = await send("Target.createTarget", { url: "about:blank" });
+  const { sessionId } = await send("Target.attachToTarget", { targetId, flatten: true });
+  const tell = (method, params) => send(method, params, sessionId);
+  const run = async (expression) =>
+    (await tell("Runtime.evaluate", { expression, returnByValue: true }))?.result.value;
+
+  const hasButton = (label) =>
+    `[...document.querySelectorAll("button:not([aria-disabled=true])")]
+      .find((it) => it.innerText.trim() === "${label}")`;
+  const waitFor = (label) => expectSoon(label, () => run(`!!${hasButton(label)}`), true);
+
+  return {
+    waitFor,
+    visit: (address) => tell("Page.navigate", { url: origin + address }),
+    texts: (selector) =>
+      run(`[...document.querySelectorAll("${selector}")].map((it) => it.innerText).join(", ")`),
+    async choose(...labels) {
+      for (const label of labels) {
+        await waitFor(label);
+        await run(`${hasButton(label)}.click()`);
+      }
+    },
+    async kill() {
+      running.delete(child);
+      process.kill(-child.pid, "SIGKILL");
+      await once(child, "exit");
+    },
+  };
+}
+
+// Chromium's DevTools protocol has one JSON message after another, each ending in a zero byte.
+function connect(requests, replies) {
+  const waiting = [];
+  let unread = "";
+  replies.setEncoding("utf8").on("error", () => {}).on("data", (text) => {
+    const messages = (unread + text).split("\0");
+    unread = messages.pop();
+    for (const { id, result } of messages.map((it) => JSON.parse(it))) waiting[id]?.(result);
+  });
+
+  return (method, params, sessionId) =>
+    new Promise((resolve) => {
+      const id = waiting.push(resolve) - 1;
+      requests.write(`${JSON.stringify({ id, method, params, sessionId })}\0`);
+    });
+}
