@@ -1,5 +1,6 @@
 import test_tabs { css, wait }
 import ./driver { choose, open_still, play, reopen_road_66, start_road_66 }
+import ./rules/road { road_count }
 
 with test_tabs
 
@@ -19,18 +20,15 @@ test "each trip from the front page is on a new road, and is listed there" {
     == ["Under way, with 6 photos left", "Under way, with 5 photos left"]
 }
 
-// A test's random numbers are the same on every run, so this is the road that comes up first.
-const first_random_road = 99_684
-
+// Only every hundredth road is left, so the first few that come up will have been driven.
 test "a new road is never one that has been driven" {
+  set_time_limit(2m)
+  driven = List.filled_by(road_count, i => i + 1).filter(number => number % 100 != 0)
   tab = open_still("/")
-  is_driven = each(false, true)
-  if is_driven {
-    tab.store(:local, "logbook", "\{\"roads\":[[{first_random_road},[\"drive_past\"]]]}")
-  }
-
+  tab.store(:unsent, "logbook", "\{\"roads\":[{driven.map(it => "[{it},[]]").join(",")}]}")
+  expect tab.is_visible("Road {road_count}")
   choose(tab, "Hit the road")
-  expect (tab.address() == "/?road={first_random_road}") == not is_driven
+  expect tab.address().starts_with("/?road=") and tab.address().ends_with("00")
   expect tab.is_visible("Exit 2")
 }
 
@@ -75,7 +73,7 @@ test "two tabs share one trip" {
 
 test "a choice isn't carried over to another exit, if a second tab got there first" {
   tab = start_road_66()
-  tab.store(:local, "logbook", `{"roads":[[66,["drive_past"]]]}`, is_heard: false)
+  tab.store(:unsent, "logbook", `{"roads":[[66,["drive_past"]]]}`, is_heard: false)
   choose(tab, "Take the exit")
   expect tab.is_visible("Exit 4") and tab.is_visible("Gas for 8 stops")
 }
@@ -88,9 +86,22 @@ test "the game can be played when nothing can be saved" {
   expect tab.is_visible("Exit 7") and tab.is_visible("5 photos left")
 }
 
+test "the trips that an earlier version of the page saved are kept, and carry on" {
+  tab = open_still("/")
+  tab.store(:local, "logbook", `{"roads":[[7,["pull_in","take_photo"]],[66,["drive_past"]]]}`)
+  tab.visit("/?road=66")
+  expect tab.is_visible("Exit 4")
+  play(tab, "PP")
+  tab.reload()
+  expect tab.is_visible("Exit 9")
+  tab.click("Front page")
+  expect tab.texts(css("nav a span"))
+    == ["Under way, with 4 photos left", "Under way, with 5 photos left"]
+}
+
 test "a damaged logbook is set aside" {
   tab = start_road_66()
-  tab.store(:local, "logbook", `{"roads":[[66,["reverse"]]]}`)
+  tab.store(:unsent, "logbook", `{"roads":[[66,["reverse"]]]}`)
   tab.reload()
   choose(tab, "Hit the road")
   expect tab.is_visible("Exit 2")

@@ -70,7 +70,7 @@ pub fn reopen_road_66(plan: Str) -> BrowserTab { reopen_road(66, plan) }
 // Opens a road as if this plan had been driven on an earlier visit.
 pub fn reopen_road(number: Int, plan: Str) -> BrowserTab {
   tab = open_still("/")
-  tab.store(:local, "logbook", "\{\"roads\":[[{number},{json.encode(moves_of(plan))}]]}")
+  tab.store(:unsent, "logbook", "\{\"roads\":[[{number},{json.encode(moves_of(plan))}]]}")
   tab.visit("/?road={number}")
   wait(1s)
   tab

@@ -5,7 +5,11 @@ import ./rules/logbook { Logbook }
 import ./rules/road { RoadNumber, road_count }
 import ./rules/trip { Move }
 
-live saved = storage.slot("logbook", Logbook())
+// Earlier versions of the page kept the logbook here. It stands in until this one first saves.
+live inherited = storage.slot("logbook", Logbook())
+
+// In any other area, a browser that's killed can lose a minute of moves.
+live saved = storage.slot("logbook", @inherited.value, area: :unsent)
 
 pub live book = @saved.value
 pub live road_asked_for = router.query("road")
