@@ -1,5 +1,6 @@
 // The scripts here do to a real Chromium what a page test can't, such as killing it.
 import { spawn, spawnSync } from "node:child_process";
+import { createHash } from "node:crypto";
 import { once } from "node:events";
 import { mkdtempSync, readFileSync, rmSync, writeFileSync } from "node:fs";
 import { createServer } from "node:http";
@@ -49,6 +50,7 @@ export async function expectSoon(what, ask, expected) {
 export async function openBrowser(profile) {
   const flags = ["--headless", "--remote-debugging-pipe", "--disable-background-networking"];
   flags.push("--force-prefers-reduced-motion", `--user-data-dir=${join(profiles, profile)}`);
+  flags.push("--window-size=1000,1600", "--disable-gpu-process-crash-limit");
   if (process.getuid() === 0) flags.push("--no-sandbox");
   const stdio = ["ignore", "ignore", "ignore", "pipe", "pipe"];
   const child = spawn(program, flags, { detached: true, stdio });
@@ -76,6 +78,16 @@ export async function openBrowser(profile) {
         await waitFor(label);
         await run(`${hasButton(label)}.click()`);
       }
+    },
+    async picture() {
+      const { data } = await tell("Page.captureScreenshot");
+      return createHash("sha256").update(data).digest("hex");
+    },
+    // This is what a graphics driver's reset does. It returns once the page has its canvases back.
+    async resetGraphics() {
+      await run(`isBack = false; addEventListener("contextrestored", () => isBack = true, true)`);
+      await send("Browser.crashGpuProcess");
+      await expectSoon("the canvases are restored", () => run("isBack"), true);
     },
     async kill() {
       running.delete(child);
