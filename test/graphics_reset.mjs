@@ -23,6 +23,11 @@ async function expectToOutlastReset(screen, button) {
 const photo = ["Take the exit", "Take the photo"];
 
 await browser.visit("/?road=66");
-await browser.choose("Hit the road", ...photo, ...photo, ...photo, ...photo, ...photo, ...photo);
+await expectToOutlastReset("the front page", "Hit the road");
+await browser.choose("Hit the road");
+await expectToOutlastReset("the highway", "Take the exit");
+await browser.choose(...photo, "Take the exit");
+await expectToOutlastReset("a stop, with a photo on the film", "Take the photo");
+await browser.choose("Take the photo", ...photo, ...photo, ...photo, ...photo);
 await expectToOutlastReset("the album", "Drive a new road");
 await browser.kill();
