@@ -52,6 +52,10 @@ export async function openBrowser(profile) {
   flags.push("--force-prefers-reduced-motion", `--user-data-dir=${join(profiles, profile)}`);
   flags.push("--window-size=1000,1600", "--disable-gpu-process-crash-limit");
   if (process.getuid() === 0) flags.push("--no-sandbox");
+
+  // Otherwise a rounded corner's shading depends on what was redrawn near it, and pictures differ.
+  flags.push("--disable-partial-raster");
+
   const stdio = ["ignore", "ignore", "ignore", "pipe", "pipe"];
   const child = spawn(program, flags, { detached: true, stdio });
   running.add(child);

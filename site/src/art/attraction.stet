@@ -19,6 +19,10 @@ data Easel { sharp: Pen, soft: Pen, painted: (Kind, F64)? = none }
 
 var easel: Easel? = none
 
+// A reset of the graphics wipes the easel too. It isn't on the page, so this listens to the
+// canvases that are, and hears before they paint themselves again.
+task drop_wiped_easel { window.on_contextrestored(_ => @easel = none, capture: true) }
+
 pub fn draw(pen: Pen, appearance: Appearance, seconds: F64) {
   Appearance { kind, stars, blur } = appearance
   if @easel is none {

@@ -8,12 +8,19 @@ pub view Snapshot(shown: Photo, pixels: Int) {
     draw_photo(canvas.get_context("2d") else return, shown, F64(pixels))
   }
 
+  fn keep_developed(canvas: HTMLCanvasElement) {
+    develop(canvas)
+
+    // A browser wipes every canvas when its graphics are reset.
+    canvas.on_contextrestored(_ => develop(canvas))
+  }
+
   <canvas
     class="snapshot"
     width={pixels}
     height={pixels}
     role="img"
     aria-label="{shown.kind.title}, {stars_text(shown.stars)}"
-    on.mount={develop(element)}
+    on.mount={keep_developed(element)}
   ></canvas>
 }

@@ -15,6 +15,7 @@ pub view WholeRoad(results: Results) {
   fn keep_painted(canvas: HTMLCanvasElement) {
     paint(canvas, @exits)
     ResizeObserver(_ => paint(canvas, @exits)).observe(canvas)
+    canvas.on_contextrestored(_ => paint(canvas, @exits))
   }
 
   <section>
