@@ -120,6 +120,14 @@ test "on any screen, the clues and both choices show without scrolling" {
   }
 }
 
+test "on a small phone, the button for the photo is all on the screen" {
+  tab = reopen_road_66("-")
+  choose(tab, "Take the exit")
+  tab.resize(340, 640)
+  shutter = tab.bounding_box("Take the photo")
+  expect shutter.x + shutter.width <= 340.0
+}
+
 test "the front page and the album fit the width of any screen" {
   set_time_limit(2m)
   tab = reopen_road_66("PPPPPP")
