@@ -138,6 +138,34 @@ test "the front page and the album fit the width of any screen" {
   }
 }
 
+// These are the narrowest windows for each layout in the style sheets, and some common phones.
+const tight_widths = [320, 340, 360, 375, 390, 561, 600, 801, 901, 1151]
+
+// The trips have the longest names and figures, and end on the highway, at a stop and at the album.
+test "nothing spills out of its box, in any layout" {
+  set_time_limit(3m)
+  (plan, button) = each(
+    ("", "Front page"),
+    ("--PPPP", "Rules"),
+    ("", "Take the exit"),
+    ("--PPPP---P----", "Take the exit"),
+    ("PPPPPP", "Every exit, as a table"),
+  )
+  tab = reopen_road_66(plan)
+  wait(1s)
+  choose(tab, button)
+  boxes = css("html, main, section, header, li, button, dialog, .visor")
+  var too_narrow = List<(Int, Int)>()
+  for height in [400, 700] {
+    for width in tight_widths {
+      tab.resize(width, height)
+      if tab.overflows_horizontally(boxes) { too_narrow.push((width, height)) }
+    }
+  }
+
+  expect too_narrow == []
+}
+
 test "aimless clicking never breaks the page" {
   set_time_limit(3m)
   reopen_road_66(each("", "sP-PP-P--P---")).run_random_steps(40)
