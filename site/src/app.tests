@@ -141,7 +141,7 @@ test "the front page and the album fit the width of any screen" {
 // These are the narrowest windows for each layout in the style sheets, and some common phones.
 const tight_widths = [320, 340, 360, 375, 390, 561, 600, 801, 901, 1151]
 
-// The trips have the longest names and figures, and end on the highway, at a stop and at the album.
+// This tries the front page, the highway under the rules, the first stop, a 10, and the album.
 test "nothing spills out of its box, in any layout" {
   set_time_limit(3m)
   (plan, button) = each(
@@ -154,7 +154,9 @@ test "nothing spills out of its box, in any layout" {
   tab = reopen_road_66(plan)
   wait(1s)
   choose(tab, button)
-  boxes = css("html, main, section, header, li, button, dialog, .visor")
+
+  // Stet's table reaches into the page's margin on purpose, and scrolls within itself.
+  boxes = css("html, main, section:not(:has(.data-table)), header, li, button, dialog, .visor")
   var too_narrow = List<(Int, Int)>()
   for height in [400, 700] {
     for width in tight_widths {

@@ -71,4 +71,5 @@ li:last-child .possible { background: var(--gold) }
   .scale { gap: 1px; font-size: 0.6rem }
   .scale span { width: min(0.9rem, 3.8vw) }
   .rating { font-size: 1.15rem }
+  .choices button { padding-inline: 0.3rem; font-size: min(1.05rem, 4.2vw) }
 }

@@ -1,4 +1,11 @@
-header { display: flex; align-items: center; justify-content: space-between; gap: 0.5rem }
+header {
+  display: flex;
+  flex-wrap: wrap;
+  align-items: center;
+  justify-content: space-between;
+  gap: 0 0.5rem;
+}
+
 h3 { margin: 0; color: var(--cream); font-size: 1.05rem; white-space: nowrap }
 ol, ul { margin: 0; padding: 0; list-style: none }
 
@@ -103,7 +110,7 @@ ol, ul { margin: 0; padding: 0; list-style: none }
     padding: 0.1rem 1rem 0.65rem;
   }
 
-  .mile { width: auto; font-size: 0.75rem; text-align: center }
+  .mile { width: auto; font-size: 0.75rem; text-align: center; white-space: normal }
   .track { flex: none }
 }
 
