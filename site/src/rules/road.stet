@@ -52,9 +52,11 @@ pub fn Road.sighting(self, exit: Exit) -> Sighting {
   claim result.boast == @stars(exit) + @habit(result.owner)
   claim (result.looks - @stars(exit)).abs() <= thickest_haze
 
-  // It's the haze that's seen, and not the truth, unless that would be off the scale.
+  // It's the haze that's seen, and not the truth. Off the scale, it looks like the nearer end.
   spec hazy = @stars(exit) + @attractions[exit].haze
   claim if 1 <= hazy <= most_stars { result.looks == hazy }
+  claim (if hazy < 1 { result.looks == 1 })
+    and (if hazy > most_stars { result.looks == most_stars })
 
   Attraction { kind, owner, stars, haze } = @attractions[exit]
   looks = (stars + haze).clamp(1, most_stars)
