@@ -2,23 +2,31 @@
 
 A take-it-or-leave-it road trip game, drawn on a 2D canvas. You have six exposures and forty miles of giant lobsters, leaning teapots and concrete dinosaurs. At each of 16 exits you get a boastful billboard and a blur on the horizon, and you take the exit or drive past for good. If you stop, you see what it's really worth, from 1 to 10 stars, and decide whether it deserves a picture. Your album is scored against sensible Aunt Prudence, and against the Old Trucker, who knows the whole road.
 
-Use the two buttons, or the ← and → keys. `?` shows the rules in full. At the end you can see everything that you missed, save the album as a postcard, or copy a link that sends a friend down the same road.
+Use the two buttons, or the ← and → keys. `?` shows the rules. At the end you can see everything that you missed, save the album as a postcard, or copy a link that sends a friend down the same road.
 
     stet run --watch    # serves it at http://127.0.0.1:8080
-    stet test           # needs Node 22.15 or later, and Chromium
+    stet test --scripts # needs Node 22.15 or later, and Chromium
     stet prove
     stet release        # writes the site to site/dist, to be served at the top of a host
 
 It's written in Stet, whose pages are experimental. It has been tried only in Chromium.
 
+## Questions for the owner
+
+1. **Should every road be winnable?** On 20,999 of the 99,999, Aunt Prudence gets the best possible album, so she can only be tied. New trips could skip those roads.
+2. **Should the dashboard use earlier clues?** It counts only this exit's, and habits learned by stopping. Drive past exit 2 on road 66, and it allows exit 4 to be a 10, though the first billboard showed that its owner adds at least 2 to the 11 that he claims. It also doesn't use, or tell the player, that no two owners share a habit.
+3. **Should the front page list every trip?** It lists the four that were begun last. An older album or unfinished trip is kept, but can only be reached by its address.
+4. **Should a damaged logbook be announced, or partly saved?** One unreadable entry sets aside every trip, and the player isn't told. The text is kept in the browser, but the page has no way to bring it back.
+5. **Should the game stop when it can't save?** It says so once and plays on, and a reload then turns back to the last move that was saved. If another tab saves in the meantime, this one saves nothing more until it's reloaded.
+
 ## Choices that the brief left open
 
 - **There's gas for eight stops.** If stopping were free, you'd take every exit and the billboards wouldn't matter. A trip ends when the road, the film or the gas runs out.
-- **Each of five owners adds a fixed 0 to 6 stars** to their billboards. The habits are dealt afresh for each road, and one stop gives an owner away.
+- **Each of five owners adds a fixed 0 to 6 stars** to their billboards. The habits are dealt afresh for each road, no two alike, and one stop gives an owner away.
 - **The haze is worth up to three stars either way.** The dashboard works out which ratings fit both clues. Sometimes only one does, though the picture stays blurred.
 - **The car waits at each exit,** so there's no clock to beat.
-- **Aunt Prudence wants 8 stars, and one fewer every ten miles.** She takes anything rather than waste an exposure. She doesn't count cards or ease up because she has film to spare, so she can be beaten.
-- **A road is driven once.** Every move is saved in the browser, and opening that road again carries on from there or shows its album. Nothing stops someone from clearing that storage, or from working the road out from its number.
+- **Aunt Prudence wants 8 stars, and one fewer every ten miles.** She takes anything rather than waste an exposure. She doesn't count cards or ease up because she has film to spare, so on most roads she can be beaten.
+- **A road is driven once.** Every move is saved in the browser, and opening that road again carries on from there or shows its album, even if the browser was killed. Nothing stops someone from clearing that storage, or from working the road out from its number.
 
 ## The rules, and how they're checked
 
@@ -29,8 +37,8 @@ These are proved for every road and every sequence of moves. The claims are in s
 | Each photo uses exactly one of the six exposures, and nothing else uses film. It scores what its attraction is really worth. | `Trip`, `Trip.make`, `Trip.score` |
 | No move goes back. A photo is of an attraction that the driver stopped at, none is photographed twice, and there are at most eight stops. | `Trip`, `Trip.make` |
 | Both choices are open until the road, the film or the gas runs out, and the trip ends then. | `Trip.allows`, `Trip.is_over` |
-| A billboard says the truth plus its owner's habit. A habit is learned only by stopping at one of that owner's attractions, and is then right. | `Road.sighting`, `Trip.habit_learned` |
-| The range that's worked out from the clues always holds the truth, and holds no rating that the clues rule out. | `Trip.outlook`, `Outlook.range` |
+| A billboard says the truth plus its owner's habit, and an attraction looks like the truth plus its haze, kept from 1 to 10. A habit is learned only by stopping at one of that owner's attractions, and is then right. | `Road.sighting`, `Trip.habit_learned` |
+| The dashboard's range always holds the truth. It holds just the ratings that fit this exit's billboard and looks, and the owner's habit if that's been learned. | `Trip.outlook`, `Outlook.range` |
 | What a driver knows at an exit doesn't depend on the road ahead, or on the worth of anything that they haven't stopped at, beyond this exit's two clues. | `outlook_keeps_secrets` |
 | The rival never peeks. Whether she takes an exit depends only on the clues so far and on what she found at her earlier stops. Whether she takes the photo depends only on those and on what she finds there. | `never_peeks`, `rival.drive` |
 | Her standard is 8 stars, and one fewer every ten miles, or 1 once she has no exit to spare. It never rises. | `standards_fall_with_the_miles`, `standards_only_fall` |
@@ -41,7 +49,7 @@ These are proved for every road and every sequence of moves. The claims are in s
 | A new road starts with no moves. Recording a move only adds it to the end of its own road's list, and a move that was chosen before another tab's is dropped. | `Logbook`, `Logbook.begin`, `Logbook.record` |
 | A longer list of moves keeps every photo and stop so far, never goes back, and gains nothing at an exit that was passed. | `replay`, `more_moves_never_go_back`, `growing_never_turns_back` |
 
-These are proved in site/src/art, of what's handed to the canvas:
+These are proved in site/src/art, of what the drawing code is asked to draw:
 
 | Rule | Where |
 |-|-|
@@ -53,13 +61,14 @@ The compiler also checks that only starting a road, making a move and muting the
 
 ### Where the proofs stop
 
-No proof says what a view shows or which pixels get painted, or that the page passes the rules the right road and moves. The logbook's proofs are about its value, and not about the browser that keeps it. If storage is full, a reload loses the moves that couldn't be saved. If what's saved is damaged, the logbook starts again. If two tabs save within a few milliseconds, one's move may be lost.
+No proof says what a view shows or which pixels get painted, or that the page passes the rules the right road and moves. The logbook's proofs are about its value, and not about the browser that keeps it. Storage that's full or damaged can still set a trip back, as questions 4 and 5 say. If two tabs save within a few milliseconds, one's move may be lost.
 
 These are only tested:
 
 - The deal uses no card more often than the deck holds it, and each road is dealt as it always has been. Both are tried on all 99,999 roads.
 - The wording of the signs, the warnings and the album's remarks. The warnings are tried with every mix of exits, gas and film.
-- All that the page shows and does, mostly on road 66. Tests in Chromium read back the clues, the dashboard, the album and the table. They try double clicks, held keys, reloads, two tabs, full or damaged storage, and five sizes of screen.
+- All that the page shows and does, mostly on road 66. Tests in Chromium read back the clues, the dashboard, the album and the table. They try double clicks, held keys, reloads, two tabs, full or damaged storage, a logbook from an earlier version, and windows from 320 pixels wide.
+- A trip outlasts a killed browser, and every screen is painted again after a reset of the graphics. The scripts in test/ do both to a real Chromium.
 - What's on the canvases, by sample pixels. An attraction has no hard edge from the highway, and is sharp and in its true condition once you park. The saved postcard has the photos of your own album. The chart has the rival's standard, including on road 227, where she runs short of exits.
 
 The artwork and the placing of text on the canvases were checked only by eye. The sounds run in the tests, but nobody has listened to them.
