@@ -14,7 +14,7 @@ It's written in Stet, whose pages are experimental. It has been tried only in Ch
 ## Questions for the owner
 
 1. **Should every road be winnable?** On 20,999 of the 99,999, Aunt Prudence gets the best possible album, so she can only be tied. New trips could skip those roads.
-2. **Should the dashboard use earlier clues?** It counts only this exit's, and habits learned by stopping. Drive past exit 2 on road 66, and it allows exit 4 to be a 10, though the first billboard showed that its owner adds at least 2 to the 11 that he claims. It also doesn't use, or tell the player, that no two owners share a habit.
+2. **Should the dashboard use earlier clues?** It counts only this exit's, and habits learned by stopping. On road 66, the clues at exit 2 show that the Colonel adds at least 2. If you drive past, it still allows that his 11 at exit 4 could be a 10. It also doesn't use, or tell the player, that no two owners share a habit.
 3. **Should the front page list every trip?** It lists the four that were begun last. An older album or unfinished trip is kept, but can only be reached by its address.
 4. **Should a damaged logbook be announced, or partly saved?** One unreadable entry sets aside every trip, and the player isn't told. The text is kept in the browser, but the page has no way to bring it back.
 5. **Should the game stop when it can't save?** It says so once and plays on, and a reload then turns back to the last move that was saved. If another tab saves in the meantime, this one saves nothing more until it's reloaded.
