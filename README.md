@@ -11,13 +11,19 @@ Use the two buttons, or the ← and → keys. `?` shows the rules. At the end yo
 
 It's written in Stet, whose pages are experimental. It has been tried only in Chromium.
 
-## Questions for the owner
+## What must always hold
 
-1. **Should every road be winnable?** On 20,999 of the 99,999, Aunt Prudence gets the best possible album, so she can only be tied. New trips could skip those roads.
-2. **Should the dashboard use earlier clues?** It counts only this exit's, and habits learned by stopping. On road 66, the clues at exit 2 show that the Colonel adds at least 2. If you drive past, it still allows that his 11 at exit 4 could be a 10. It also doesn't use, or tell the player, that no two owners share a habit.
-3. **Should the front page list every trip?** It lists the four that were begun last. An older album or unfinished trip is kept, but can only be reached by its address.
-4. **Should a damaged logbook be announced, or partly saved?** One unreadable entry sets aside every trip, and the player isn't told. The text is kept in the browser, but the page has no way to bring it back.
-5. **Should the game stop when it can't save?** It says so once and plays on, and a reload then turns back to the last move that was saved. If another tab saves in the meantime, this one saves nothing more until it's reloaded.
+- A saved trip that can be read is never lost or turned back, whatever happens to another entry or in another tab.
+- While an undriven road can be won, every road that the game picks can be.
+- Every road keeps its attractions, clues and scores, so a link or a saved trip always opens on the same road.
+
+## Roads and trips
+
+- **The game picks roads that can be won.** That's an undriven road where the Old Trucker outscores Aunt Prudence, or any undriven road if none of those is left. A link opens any road, including the 20,999 of the 99,999 where she can only be tied.
+- **The dashboard and Aunt Prudence don't use earlier billboards,** or that no two owners share a habit. That's a careful player's edge, and the rules dialog says so.
+- **The front page lists the four trips that were begun last.** While there are more, "Older trips" lists up to twenty more with each press, newest first.
+- **A damaged entry in the logbook costs only its own trip.** The page says how many were lost, or that earlier trips couldn't be read if the text as a whole is unreadable, until the logbook is next saved. The unreadable text stays in the browser. A lost road can be driven afresh.
+- **The game plays on when storage is full,** and warns that a reload will lose the latest moves. Once there's room, the next move saves them all, and keeps what other tabs have saved. If two tabs moved on the same road, the trip that was saved stands.
 
 ## Choices that the brief left open
 
@@ -61,7 +67,7 @@ The compiler also checks that only starting a road, making a move and muting the
 
 ### Where the proofs stop
 
-No proof says what a view shows or which pixels get painted, or that the page passes the rules the right road and moves. The logbook's proofs are about its value, and not about the browser that keeps it. Storage that's full or damaged can still set a trip back, as questions 4 and 5 say. If two tabs save within a few milliseconds, one's move may be lost.
+No proof says what a view shows or which pixels get painted, or that the page passes the rules the right road and moves. The logbook's proofs are about its value, and not about the browser that keeps it. If two tabs save within a few milliseconds, one's move may be lost.
 
 These are only tested:
 
