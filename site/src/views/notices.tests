@@ -1,5 +1,5 @@
-import test_tabs { role }
-import ../driver { play, start_road_66 }
+import test_tabs { BrowserTab, css, role }
+import ../driver { choose, play, reopen_road_66, start_road_66 }
 
 with test_tabs
 
@@ -11,4 +11,36 @@ test "the warning about saving is clear of both choices" {
   warning = tab.bounding_box(role(:alert))
   expect not warning.overlaps(tab.bounding_box("Drive past"))
   expect not warning.overlaps(tab.bounding_box("Take the exit"))
+}
+
+// There's one for each layout in the style sheets, and the ticket's two.
+const windows = [
+  (320, 480), (340, 640), (568, 320), (600, 700), (844, 390), (920, 640), (1280, 800),
+]
+
+// Returns the windows in which an alert lies over the screen, or runs off the side.
+fn windows_with_a_clash(tab: BrowserTab) -> List<(Int, Int)> {
+  windows.filter(((width, height)) => {
+    tab.resize(width, height)
+    screen = tab.bounding_box(css("main"))
+    tab.bounding_boxes(role(:alert)).any(it => it.overlaps(screen) or it.x + it.width > F64(width))
+  })
+}
+
+// Muting is the one other thing that's saved.
+test "whatever can't be saved, no alert covers any part of any screen, at any size" {
+  set_time_limit(3m)
+  (plan, buttons, alerts) = each(
+    ("--", "Drive past", 1),
+    ("--", "Take the exit", 1),
+    ("--", "Drive past, Front page", 1),
+    ("PPPPP", "Take the exit, Take the photo", 1),
+    ("--", "Turn sound off", 0),
+  )
+  tab = reopen_road_66(plan)
+  tab.set_storage_full(true)
+  for button in buttons.split_text(", ") { choose(tab, button) }
+
+  expect windows_with_a_clash(tab) == []
+  expect tab.count(role(:alert)) == alerts
 }
