@@ -23,7 +23,7 @@ It's written in Stet, whose pages are experimental. It has been tried only in Ch
 - **The dashboard and Aunt Prudence don't use earlier billboards,** or that no two owners share a habit. That's a careful player's edge, and the rules dialog says so.
 - **The front page lists the four trips that were begun last.** While there are more, "Older trips" lists up to twenty more with each press, newest first.
 - **A damaged entry in the logbook costs only its own trip.** The page says how many were lost, or that earlier trips couldn't be read if the text as a whole is unreadable, until the logbook is next saved. The unreadable text stays in the browser. A lost road can be driven afresh.
-- **The game plays on when storage is full,** and warns that a reload will lose the latest moves. Once there's room, the next move saves them all, and keeps what other tabs have saved. If two tabs moved on the same road, the trip that was saved stands.
+- **The game plays on when storage is full,** and warns above the screen that a reload will lose the latest moves. A failure to save the choice of sound gets no warning. Once there's room, the next move saves them all, and keeps what other tabs have saved. If two tabs moved on the same road, the trip that was saved stands.
 
 ## Choices that the brief left open
 
@@ -88,4 +88,4 @@ The artwork and the placing of text on the canvases were checked only by eye. Th
 | views/ | The front page, the drive and the album. |
 | travels.stet, words.stet, sound.stet | Saving and the address, the sentences, and the tones. |
 
-The page uses Stet's look, icons, dialog, shortcuts, toasts and extra/data_table. The chart is drawn by hand, since this copy of Stet has no part for charts.
+The page uses Stet's look, icons, dialog, shortcuts, toasts and extra/data_table. The warning about saving isn't a toast or Stet's own notice, since those float over the choices. The chart is drawn by hand, since this copy of Stet has no part for charts.

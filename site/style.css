@@ -15,7 +15,17 @@
 }
 
 h1, h2, h3 { font-family: var(--font-heading) }
-body { background: var(--ink); color: var(--ink) }
+
+/* A screen fills what the notices leave of the window. */
+body {
+  display: flex;
+  flex-direction: column;
+  min-height: 100dvh;
+  background: var(--ink);
+  color: var(--ink);
+}
+
+main { flex: 1 }
 .windshield { position: absolute; inset: 0; width: 100%; height: 100%; max-width: none }
 .snapshot { display: block; width: 100%; height: auto }
 

@@ -4,7 +4,8 @@ import storage
 import ./rules/road { Stars }
 import ./rules/trip { Move }
 
-live muting = storage.slot("muted", false)
+// Stet's notice of a failed save would cover the choices, and this isn't worth a warning.
+live muting = storage.slot("muted", false, shows_notice: false)
 
 pub live is_muted = @muting.value
 

@@ -9,9 +9,10 @@ import ./rules/trip { Move }
 live inherited = storage.slot("logbook", Logbook())
 
 // In any other area, a browser that's killed can lose a minute of moves.
-live saved = storage.slot("logbook", @inherited.value, area: :unsent)
+live saved = storage.slot("logbook", @inherited.value, area: :unsent, shows_notice: false)
 
 pub live book = @saved.value
+pub live has_unsaved_moves = @saved.has_failed
 pub live road_asked_for = router.query("road")
 pub live road_number = RoadNumber.of(@road_asked_for?.to_int() else 0)
 

@@ -1,4 +1,4 @@
-.album { min-height: 100dvh; background: var(--cream) }
+.album { background: var(--cream) }
 
 header { position: relative; height: clamp(16rem, 38dvh, 24rem); border-bottom: 6px solid #1f9a98 }
 header .round { position: absolute; top: 0.7rem; left: 0.7rem; z-index: 1 }

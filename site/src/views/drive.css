@@ -1,4 +1,4 @@
-.drive { display: grid; grid-template-rows: minmax(15rem, 1fr) auto; min-height: 100dvh }
+.drive { display: grid; grid-template-rows: minmax(15rem, 1fr) auto }
 .stage { position: relative; overflow: hidden }
 
 .dashboard {

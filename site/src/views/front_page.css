@@ -1,4 +1,4 @@
-.front { display: grid; grid-template-columns: minmax(0, 30rem) 1fr; min-height: 100dvh }
+.front { display: grid; grid-template-columns: minmax(0, 30rem) 1fr }
 .poster { position: relative; order: 1 }
 
 .pitch {

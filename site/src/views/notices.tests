@@ -13,7 +13,29 @@ test "the warning about saving is clear of both choices" {
   expect not warning.overlaps(tab.bounding_box("Take the exit"))
 }
 
-// There's one for each layout in the style sheets, and the ticket's two.
+test "the warning says what a reload would cost, and goes once the moves are saved" {
+  tab = start_road_66()
+  tab.set_storage_full(true)
+  play(tab, "-")
+  expect tab.texts(role(:alert))
+    == ["Your latest moves couldn't be saved in this browser. A reload will lose them."]
+  tab.set_storage_full(false)
+  tab.press("left")
+  expect tab.count(role(:alert)) == 0
+}
+
+test "with the warning on, both choices still show without scrolling" {
+  tab = reopen_road_66("ssP--------")
+  tab.set_storage_full(true)
+  play(tab, "-")
+  for (width, height) in [(340, 640), (390, 800), (844, 390), (920, 640), (1280, 720)] {
+    tab.resize(width, height)
+    choices = tab.bounding_box(css(".choices"))
+    expect tab.bounding_box(role(:alert)).y == 0.0 and choices.y + choices.height <= F64(height)
+  }
+}
+
+// There's at least one for each layout in the style sheets.
 const windows = [
   (320, 480), (340, 640), (568, 320), (600, 700), (844, 390), (920, 640), (1280, 800),
 ]
@@ -41,6 +63,6 @@ test "whatever can't be saved, no alert covers any part of any screen, at any si
   tab.set_storage_full(true)
   for button in buttons.split_text(", ") { choose(tab, button) }
 
-  expect windows_with_a_clash(tab) == []
   expect tab.count(role(:alert)) == alerts
+  if alerts > 0 { expect windows_with_a_clash(tab) == [] }
 }
