@@ -65,12 +65,18 @@ pub fn moves_of(plan: Str) -> List<Move> {
   moves
 }
 
+// The text of a logbook that has each of these plans driven on its road.
+pub fn logbook_of(trips: [(Int, Text)]) -> Text {
+  entries = trips.map(((number, plan)) => "[{number},{json.encode(moves_of(plan))}]")
+  "\{\"roads\":[{entries.join(",")}]}"
+}
+
 pub fn reopen_road_66(plan: Str) -> BrowserTab { reopen_road(66, plan) }
 
 // Opens a road as if this plan had been driven on an earlier visit.
 pub fn reopen_road(number: Int, plan: Str) -> BrowserTab {
   tab = open_still("/")
-  tab.store(:unsent, "logbook", "\{\"roads\":[[{number},{json.encode(moves_of(plan))}]]}")
+  tab.store(:unsent, "logbook", logbook_of([(number, plan)]))
   tab.visit("/?road={number}")
   wait(1s)
   tab

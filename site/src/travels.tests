@@ -1,5 +1,5 @@
 import test_tabs { BrowserTab, css, role, wait }
-import ./driver { choose, open_still, play, start_road_66 }
+import ./driver { choose, logbook_of, open_still, play, reopen_road_66, start_road_66 }
 
 with test_tabs
 
@@ -27,4 +27,26 @@ test "once there's room again, the next move saves all that was unsaved" {
   expect opening_of(first, 66) == "Exit 19, 4 photos left, 13 stars"
   expect opening_of(first, 7) == "Exit 4, 6 photos left, 0 stars"
   expect warnings == 0
+}
+
+// Road 66 is saved as "P", and this tab has two moves on it that aren't. Each row has what another
+// tab then saves, and what's saved once this one has driven past one more exit.
+test "whatever another tab has saved, it's kept, and so is all that doesn't clash with it" {
+  set_time_limit(3m)
+  (theirs, expected) = each(
+    (logbook_of([(66, "P")]), logbook_of([(66, "P---")])),
+    (logbook_of([(66, "P"), (7, "s")]), logbook_of([(66, "P---"), (7, "s")])),
+    (logbook_of([(66, "P-")]), logbook_of([(66, "P--")])),
+    (logbook_of([(66, "Ps")]), logbook_of([(66, "Ps-")])),
+    (logbook_of([(66, "P---P"), (7, "")]), logbook_of([(66, "P---P-"), (7, "")])),
+  )
+  tab = reopen_road_66("P")
+  tab.set_storage_full(true)
+  play(tab, "--")
+  tab.set_storage_full(false)
+  tab.store(:unsent, "logbook", theirs)
+  wait(2s)
+  play(tab, "-")
+  expect tab.stored(:unsent, "logbook") == expected
+  expect tab.count(role(:alert)) == 0
 }
