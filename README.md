@@ -23,7 +23,8 @@ It's written in Stet, whose pages are experimental. It has been tried only in Ch
 - **The dashboard and Aunt Prudence don't use earlier billboards,** or that no two owners share a habit. That's a careful player's edge, and the rules dialog says so.
 - **The front page lists the four trips that were begun last.** While there are more, "Older trips" lists up to twenty more with each press, newest first.
 - **A damaged entry in the logbook costs only its own trip.** The page says how many were lost, or that earlier trips couldn't be read if the text as a whole is unreadable, until the logbook is next saved. The unreadable text stays in the browser. A lost road can be driven afresh.
-- **The game plays on when storage is full,** and warns above the screen that a reload will lose the latest moves. A failure to save the choice of sound gets no warning. Once there's room, the next move saves them all, and keeps what other tabs have saved. If two tabs moved on the same road, the trip that was saved stands.
+- **The game plays on when storage is full,** and warns above the screen that a reload will lose the latest moves. A failure to save the choice of sound gets no warning. Once there's room, the next move saves them all, and keeps what other tabs have saved. If two tabs moved on the same road, the trip that was saved stands, even if their moves agree as far as it goes.
+- **An open tab remembers its trips.** If they're damaged or written over in storage, its next move saves them again. If storage is cleared, it forgets them.
 
 ## Choices that the brief left open
 
@@ -52,7 +53,8 @@ These are proved for every road and every sequence of moves. The claims are in s
 | The all-knowing score is never below yours or the rival's, and comes from a trip that keeps the same rules. | `is_never_beaten`, `Results`, `trucker.drive` |
 | The three trips that the album compares are the one that your moves make, the rival's and the trucker's. Who won, and by how much, agrees with their scores. | `Results.new`, `Results.standing` |
 | The figures for the chart and the table are each exit's own, with what each driver did there and the standard that the rival had there. | `recaps` |
-| A new road starts with no moves. Recording a move only adds it to the end of its own road's list, and a move that was chosen before another tab's is dropped. | `Logbook`, `Logbook.begin`, `Logbook.record` |
+| A new road starts with no moves. Recording a move only adds it to the end of its own road's list. | `Logbook`, `Logbook.begin`, `Logbook.record` |
+| When a tab takes in what's saved, it has every saved trip in full. On a road where another tab has saved a move, it has just that trip, so a move that was chosen before the other tab's is dropped. On every other road it keeps its own moves. | `Journal`, `Journal.catch_up` |
 | A longer list of moves keeps every photo and stop so far, never goes back, and gains nothing at an exit that was passed. | `replay`, `more_moves_never_go_back`, `growing_never_turns_back` |
 
 These are proved in site/src/art, of what the drawing code is asked to draw:
@@ -63,7 +65,7 @@ These are proved in site/src/art, of what the drawing code is asked to draw:
 | An album's photos are of its own exits, in order, with their true ratings. | `photos_of` |
 | A billboard is written with its owner, title and boast, an exit sign with its mile, and the postcard with its captions and scores. Wording them is only tested. This rests on Stet's experimental model of a page. | `draw_billboard`, `draw_exit_sign`, `postcard.draw`, `draw_print` |
 
-The compiler also checks that only starting a road, making a move and muting the sound write to the browser's storage.
+The compiler also checks that only saving the logbook and muting the sound write to the browser's storage.
 
 ### Where the proofs stop
 

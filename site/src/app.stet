@@ -9,12 +9,12 @@ import ./views/front_page { FrontPage }
 import ./views/notices { Notices }
 
 // Nothing else writes to the browser's storage, so no screen can reach around the logbook.
-claim never uses Storage.set except [travels.set_out, travels.record, sound.toggle]
+claim never uses Storage.set except [travels.save, sound.toggle]
 
 view Page() {
   <Notices/>
   if travels.road_number is some(number) and travels.book.roads.get(number) is some(moves) {
-    <Journey key={number} number={number} moves={moves}/>
+    <Journey key={(number, travels.times_overruled)} number={number} moves={moves}/>
   } else {
     <FrontPage/>
   }

@@ -1,23 +1,32 @@
 // The player's trips, which are kept in the browser. The address says which one is being shown.
+import json
 import router
 import storage
+import ./rules/journal { Journal }
 import ./rules/logbook { Logbook }
+import ./rules/reading { Reading, read }
 import ./rules/road { RoadNumber, road_count }
 import ./rules/trip { Move }
 
-// Earlier versions of the page kept the logbook here. It stands in until this one first saves.
-live inherited = storage.slot("logbook", Logbook())
+// The logbook is in the area :unsent, since in any other a browser that's killed can lose a minute
+// of moves. Earlier versions of the page kept it in :local.
+const logbook_key = "logbook"
 
-// In any other area, a browser that's killed can lose a minute of moves.
-live saved = storage.slot("logbook", @inherited.value, area: :unsent, shows_notice: false)
+var journal = Journal(read(stored_text(), inherited_text()).book)
 
-pub live book = @saved.value
-pub live has_unsaved_moves = @saved.has_failed
+// This counts the times that another tab's trip has taken the place of the one on the screen.
+pub var times_overruled = 0
+
+live other_tabs = storage.watch(logbook_key, on.outside_change: _ = catch_up(stored_text()))
+
+pub live book = @journal.book
+pub live has_unsaved_moves = @journal.has_unsaved_moves()
 pub live road_asked_for = router.query("road")
 pub live road_number = RoadNumber.of(@road_asked_for?.to_int() else 0)
 
 pub fn set_out(number: RoadNumber) {
-  @saved.change(it => it.begin(number))
+  @journal.begin(number)
+  save()
   if @road_number != number { router.push("/?road={number}") }
 }
 
@@ -29,6 +38,49 @@ pub fn set_out_on_new_road() {
 }
 
 pub fn record(number: RoadNumber, move: Move) {
-  moves_seen = @book.roads.get(number)?.size else return
-  @saved.change(it => it.record(number, moves_seen, move))
+  @journal.record(number, move)
+  save()
+}
+
+fn stored_text() -> Text? { Storage.get(:unsent, logbook_key) }
+
+fn inherited_text() -> Text? { Storage.get(:local, logbook_key) }
+
+fn catch_up(text: Text?) -> Reading {
+  inherited = inherited_text()
+
+  // Whoever clears the browser's storage means the trips to go.
+  if text is none and inherited is none and not @journal.saved.roads.is_empty() {
+    @journal = Journal(Logbook())
+  }
+
+  found = read(text, inherited)
+  shown = moves_shown()
+  @journal.catch_up(found.book)
+  if not moves_shown().starts_with(shown) { @times_overruled += 1 }
+  found
+}
+
+fn moves_shown() -> List<Move> { @journal.book.roads.get(@road_number else return []) else [] }
+
+// It looks again first, since a tab that was frozen hasn't heard what the others have saved.
+fn save() {
+  text = stored_text()
+  found = catch_up(text)
+  if found.is_damaged and text is some(damaged) and not set_aside(damaged) { return }
+  if Storage.set_if_unchanged(:unsent, logbook_key, text, json.encode(@journal.book)) {
+    @journal.mark_saved()
+  }
+}
+
+// Keeps a copy beside any earlier ones, or returns false if there's no room for it.
+fn set_aside(damaged: Str) -> Bool {
+  var key = "{logbook_key}.unread", copies = 1
+  while Storage.get(:unsent, key) is some(kept) {
+    if kept == damaged { return true }
+    copies += 1
+    key = "{logbook_key}.unread.{copies}"
+  }
+
+  Storage.set(:unsent, key, damaged)
 }

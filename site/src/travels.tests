@@ -50,3 +50,57 @@ test "whatever another tab has saved, it's kept, and so is all that doesn't clas
   expect tab.stored(:unsent, "logbook") == expected
   expect tab.count(role(:alert)) == 0
 }
+
+test "a tab that hasn't heard of another's save still keeps it" {
+  tab = reopen_road_66("P")
+  tab.set_storage_full(true)
+  play(tab, "-")
+  tab.set_storage_full(false)
+  tab.store(:unsent, "logbook", logbook_of([(66, "P"), (7, "s")]), is_heard: false)
+  play(tab, "-")
+  expect tab.stored(:unsent, "logbook") == logbook_of([(66, "P--"), (7, "s")])
+}
+
+test "a road that was begun with storage full is saved by a move on the next one" {
+  tab = open_still("/?road=66")
+  tab.set_storage_full(true)
+  choose(tab, "Hit the road")
+  play(tab, "P")
+  tab.click("Front page")
+  tab.set_storage_full(false)
+  choose(tab, "Hit the road")
+  expect opening_of(tab, 66) == "Exit 4, 5 photos left, 2 stars"
+}
+
+// Both trips are at exit 7, so the car has nowhere to go, but only this tab's met the Colonel.
+test "when another tab's trip stands, the whole dashboard shows that one" {
+  tab = reopen_road_66("-")
+  tab.set_storage_full(true)
+  play(tab, "P")
+  expect tab.is_visible("adds 6") and tab.count(role(:alert)) == 1
+  tab.set_storage_full(false)
+  tab.store(:unsent, "logbook", logbook_of([(66, "--")]))
+  wait(2s)
+  expect tab.is_visible("Exit 7") and tab.is_visible("6 photos left")
+  expect not tab.is_visible("adds 6") and tab.count(role(:alert)) == 0
+}
+
+test "an open tab puts back its trips if they're written over, but not if storage is cleared" {
+  tab = reopen_road_66("P")
+  tab.store(:unsent, "logbook", each(logbook_of([(66, "")]), logbook_of([]), "damaged"))
+  play(tab, "-")
+  expect tab.stored(:unsent, "logbook") == logbook_of([(66, "P-")])
+  tab.store(:unsent, "logbook", none)
+  expect tab.is_visible("Hit the road") and tab.count(css("nav a")) == 0
+}
+
+test "each text that couldn't be read stays in the browser" {
+  tab = reopen_road_66("P")
+  for text in ["first", "second"] {
+    tab.store(:unsent, "logbook", text)
+    play(tab, "-")
+  }
+
+  expect ["logbook.unread", "logbook.unread.2"].map(key => tab.stored(:unsent, key) else "")
+    == ["first", "second"]
+}

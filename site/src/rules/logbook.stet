@@ -9,13 +9,13 @@ pub type Logbook { pub readonly roads: Map<RoadNumber, List<Move>> = Map() }
   claim every method { @grew_from(old self) }
 
 // Every road is still there, and its moves have only been added to.
-spec fn Logbook.grew_from(self, earlier: Logbook) -> Bool {
+pub spec fn Logbook.grew_from(self, earlier: Logbook) -> Bool {
   every number, moves in earlier.roads {
     @roads.get(number) is some(now) and begins_with(now, moves)
   }
 }
 
-pub Logbook is Json
+pub Logbook is Json { is_saved = true }
 
 pub fn Logbook.new() -> Logbook { Logbook {} }
 
@@ -34,17 +34,24 @@ pub fn Logbook.begin(edit self, number: RoadNumber) {
   if not @roads.has(number) { @roads[number] = [] }
 }
 
-// `moves_seen` is how many moves had been made when the player chose this one. If another tab has
-// made more since, then the choice was about an exit that's gone, and it's dropped.
-pub fn Logbook.record(edit self, number: RoadNumber, moves_seen: Int, move: Move) {
+pub fn Logbook.record(edit self, number: RoadNumber, move: Move) {
   claim every begun, moves in old @roads {
-    @roads.get(begun)
-      == if begun == number and moves.size == moves_seen { moves + [move] } else { moves }
+    @roads.get(begun) == if begun == number { moves + [move] } else { moves }
   }
 
   claim @roads.keys() == (old @roads).keys()
 
-  if edit @roads.get(number) is some(moves) and moves.size == moves_seen { moves.push(move) }
+  if edit @roads.get(number) is some(moves) { moves.push(move) }
+}
+
+// Gives a road all of these moves, of which any that it has already are the first.
+pub fn Logbook.carry_on(edit self, number: RoadNumber, take moves: List<Move>) {
+  proved require if @roads.get(number) is some(so_far) { begins_with(moves, so_far) }
+  claim every road: RoadNumber {
+    @roads.get(road) == if road == number { some(moves) } else { (old @roads).get(road) }
+  }
+
+  @roads[number] = moves
 }
 
 pub fn Logbook.trip_on(self, number: RoadNumber) -> Trip? {
@@ -64,14 +71,4 @@ pub proof fn growing_never_turns_back(earlier: Logbook, later: Logbook, number: 
   if earlier.roads.get(number) is some(moves) and later.roads.get(number) is some(more) {
     more_moves_never_go_back(deal(number), moves, more)
   }
-}
-
-test "a move that was chosen at an earlier exit is dropped" {
-  var book = Logbook()
-  book.begin(66)
-  book.record(66, 0, :drive_past)
-  book.record(66, 0, :pull_in)
-  book.begin(66)
-  book.record(67, 0, :pull_in)
-  expect json.encode(book) == `{"roads":[[66,["drive_past"]]]}`
 }
