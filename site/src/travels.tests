@@ -104,3 +104,23 @@ test "each text that couldn't be read stays in the browser" {
   expect ["logbook.unread", "logbook.unread.2"].map(key => tab.stored(:unsent, key) else "")
     == ["first", "second"]
 }
+
+const one_damaged = `{"roads":[[66,["drive_past","drive_past","pull_in","take_photo"]],[7,["reverse"]],[8,["pull_in","take_photo"]]]}`
+
+fn open_with(text: Str, area: test_tabs.TabStorageArea = :unsent) -> BrowserTab {
+  tab = open_still("/")
+  tab.store(area, "logbook", text)
+  tab.reload()
+  tab
+}
+
+test "a damaged entry costs only its own trip" {
+  set_time_limit(2m)
+  tab = open_with(one_damaged)
+  expect opening_of(tab, 8) == "Exit 4, 5 photos left, 9 stars"
+  expect opening_of(tab, 66) == "Exit 9, 5 photos left, 7 stars"
+  play(tab, "-")
+  expect opening_of(tab, 66) == "Exit 12, 5 photos left, 7 stars"
+  expect opening_of(tab, 8) == "Exit 4, 5 photos left, 9 stars"
+  expect tab.stored(:unsent, "logbook.unread") == one_damaged
+}
