@@ -22,7 +22,7 @@ It's written in Stet, whose pages are experimental. It has been tried only in Ch
 - **The game picks roads that can be won.** That's an undriven road where the Old Trucker outscores Aunt Prudence, or any undriven road if none of those is left. A link opens any road, including the 20,999 of the 99,999 where she can only be tied.
 - **The dashboard and Aunt Prudence don't use earlier billboards,** or that no two owners share a habit. That's a careful player's edge, and the rules dialog says so.
 - **The front page lists the four trips that were begun last.** While there are more, "Older trips" lists up to twenty more with each press, newest first.
-- **A damaged entry in the logbook costs only its own trip.** The page says how many were lost, or that earlier trips couldn't be read if the text as a whole is unreadable, until the logbook is next saved. The unreadable text stays in the browser. A lost road can be driven afresh.
+- **A damaged entry in the logbook costs only its own trip.** The page says how many were lost, or that earlier trips couldn't be read if the text as a whole is unreadable, until the logbook is next saved. Text that isn't JSON, such as one that was cut short, is unreadable as a whole. The unreadable text stays in the browser, under "logbook.unread", though the page can't bring it back. A lost road can be driven afresh, which is the one exception to the rule that a road is driven once. If damage leaves two entries for one road, the first stands unless the second carries on from it, and the other counts as lost.
 - **The game plays on when storage is full,** and warns above the screen that a reload will lose the latest moves. A failure to save the choice of sound gets no warning. Once there's room, the next move saves them all, and keeps what other tabs have saved. If two tabs moved on the same road, the trip that was saved stands, even if their moves agree as far as it goes.
 - **An open tab remembers its trips.** If they're damaged or written over in storage, its next move saves them again. If storage is cleared, it forgets them.
 
@@ -55,6 +55,7 @@ These are proved for every road and every sequence of moves. The claims are in s
 | The figures for the chart and the table are each exit's own, with what each driver did there and the standard that the rival had there. | `recaps` |
 | A new road starts with no moves. Recording a move only adds it to the end of its own road's list. | `Logbook`, `Logbook.begin`, `Logbook.record` |
 | When a tab takes in what's saved, it has every saved trip in full. On a road where another tab has saved a move, it has just that trip, so a move that was chosen before the other tab's is dropped. On every other road it keeps its own moves. | `Journal`, `Journal.catch_up` |
+| A logbook that the page has saved reads back as it was. From a damaged one, every road whose entry could be read is kept, with its own moves. Telling which entries can be read, and counting the others, is only tested. | `read`, `book_of` |
 | A longer list of moves keeps every photo and stop so far, never goes back, and gains nothing at an exit that was passed. | `replay`, `more_moves_never_go_back`, `growing_never_turns_back` |
 
 These are proved in site/src/art, of what the drawing code is asked to draw:

@@ -3,8 +3,7 @@ import json
 import router
 import storage
 import ./rules/journal { Journal }
-import ./rules/logbook { Logbook }
-import ./rules/reading { Reading, read }
+import ./rules/reading { read }
 import ./rules/road { RoadNumber, road_count }
 import ./rules/trip { Move }
 
@@ -12,14 +11,15 @@ import ./rules/trip { Move }
 // of moves. Earlier versions of the page kept it in :local.
 const logbook_key = "logbook"
 
-var journal = Journal(read(stored_text(), inherited_text()).book)
+var journal = Journal(read(stored_text(), inherited_text()))
 
 // This counts the times that another tab's trip has taken the place of the one on the screen.
 pub var times_overruled = 0
 
-live other_tabs = storage.watch(logbook_key, on.outside_change: _ = catch_up(stored_text()))
+live other_tabs = storage.watch(logbook_key, on.outside_change: catch_up(stored_text()))
 
 pub live book = @journal.book
+pub live loss = @journal.saved.loss
 pub live has_unsaved_moves = @journal.has_unsaved_moves()
 pub live road_asked_for = router.query("road")
 pub live road_number = RoadNumber.of(@road_asked_for?.to_int() else 0)
@@ -46,19 +46,17 @@ fn stored_text() -> Text? { Storage.get(:unsent, logbook_key) }
 
 fn inherited_text() -> Text? { Storage.get(:local, logbook_key) }
 
-fn catch_up(text: Text?) -> Reading {
+fn catch_up(text: Text?) {
   inherited = inherited_text()
 
   // Whoever clears the browser's storage means the trips to go.
-  if text is none and inherited is none and not @journal.saved.roads.is_empty() {
-    @journal = Journal(Logbook())
+  if text is none and inherited is none and not @journal.saved.book.roads.is_empty() {
+    @journal = Journal(read(none, none))
   }
 
-  found = read(text, inherited)
   shown = moves_shown()
-  @journal.catch_up(found.book)
+  @journal.catch_up(read(text, inherited))
   if not moves_shown().starts_with(shown) { @times_overruled += 1 }
-  found
 }
 
 fn moves_shown() -> List<Move> { @journal.book.roads.get(@road_number else return []) else [] }
@@ -66,8 +64,8 @@ fn moves_shown() -> List<Move> { @journal.book.roads.get(@road_number else retur
 // It looks again first, since a tab that was frozen hasn't heard what the others have saved.
 fn save() {
   text = stored_text()
-  found = catch_up(text)
-  if found.is_damaged and text is some(damaged) and not set_aside(damaged) { return }
+  catch_up(text)
+  if @loss != :nothing and text is some(damaged) and not set_aside(damaged) { return }
   if Storage.set_if_unchanged(:unsent, logbook_key, text, json.encode(@journal.book)) {
     @journal.mark_saved()
   }

@@ -1,5 +1,6 @@
 import test_tabs { BrowserTab, css, role, wait }
 import ./driver { choose, logbook_of, open_still, play, reopen_road_66, start_road_66 }
+import ./rules/reading { spoiled }
 
 with test_tabs
 
@@ -107,6 +108,8 @@ test "each text that couldn't be read stays in the browser" {
 
 const one_damaged = `{"roads":[[66,["drive_past","drive_past","pull_in","take_photo"]],[7,["reverse"]],[8,["pull_in","take_photo"]]]}`
 
+const one_lost = "One trip was lost, because its entry in the logbook was damaged."
+
 fn open_with(text: Str, area: test_tabs.TabStorageArea = :unsent) -> BrowserTab {
   tab = open_still("/")
   tab.store(area, "logbook", text)
@@ -117,10 +120,46 @@ fn open_with(text: Str, area: test_tabs.TabStorageArea = :unsent) -> BrowserTab 
 test "a damaged entry costs only its own trip" {
   set_time_limit(2m)
   tab = open_with(one_damaged)
+  expect tab.texts(role(:alert)) == [one_lost]
   expect opening_of(tab, 8) == "Exit 4, 5 photos left, 9 stars"
   expect opening_of(tab, 66) == "Exit 9, 5 photos left, 7 stars"
+  expect tab.texts(role(:alert)) == [one_lost]
   play(tab, "-")
+  expect tab.count(role(:alert)) == 0
   expect opening_of(tab, 66) == "Exit 12, 5 photos left, 7 stars"
+  expect tab.count(role(:alert)) == 0
   expect opening_of(tab, 8) == "Exit 4, 5 photos left, 9 stars"
   expect tab.stored(:unsent, "logbook.unread") == one_damaged
+}
+
+// A page reads JSON with the browser's parser, and the rules' own tests don't.
+test "the page counts each kind of damaged entry, even in an earlier version's logbook" {
+  text = "\{\"roads\":[[8,[]],{spoiled.join(",")},[66,[]]]}"
+  tab = open_with(text, area: each(:unsent, :local))
+  expect tab.texts(role(:alert))
+    == ["16 trips were lost, because their entries in the logbook were damaged."]
+  expect tab.texts(css("nav a strong")) == ["Road 66", "Road 8"]
+}
+
+test "when the whole logbook is unreadable, the page says so, and a new trip is kept" {
+  tab = open_with(`{"roads":[[66,["dri`)
+  expect tab.texts(role(:alert))
+    == ["Your earlier trips couldn't be read, because the logbook was damaged."]
+  expect tab.count(css("nav a")) == 0
+  choose(tab, "Hit the road")
+  play(tab, "-")
+  tab.reload()
+  expect tab.is_visible("Exit 4") and tab.count(role(:alert)) == 0
+  expect tab.stored(:unsent, "logbook.unread") == `{"roads":[[66,["dri`
+}
+
+test "a loss is still told while storage is full, and until any tab has saved" {
+  tab = open_with(one_damaged)
+  tab.visit("/?road=66")
+  tab.set_storage_full(true)
+  play(tab, "-")
+  expect tab.count(role(:alert)) == 2 and tab.stored(:unsent, "logbook") == one_damaged
+  tab.set_storage_full(false)
+  choose(open_still("/?road=7"), "Hit the road")
+  expect tab.count(role(:alert)) == 1 and not tab.is_visible(one_lost)
 }

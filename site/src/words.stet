@@ -1,5 +1,6 @@
 // The sentences that the page builds from a trip.
 import ./rules/outlook { Outlook, StarRange }
+import ./rules/reading { Loss }
 import ./rules/results { Results }
 import ./rules/road { Exit, Road, Stars, all_exits, mile_of, thickest_haze, worst_habit }
 import ./rules/trip { Trip }
@@ -110,4 +111,14 @@ pub fn afterword(results: Results) -> Text {
   }
 
   "Even the Old Trucker, who knows the whole road, did no better."
+}
+
+pub fn loss_text(loss: Loss) -> Text? {
+  match loss {
+    :nothing => none
+    :trips(1) => "One trip was lost, because its entry in the logbook was damaged."
+    :trips(count) =>
+      "{count.with_commas()} trips were lost, because their entries in the logbook were damaged."
+    :everything => "Your earlier trips couldn't be read, because the logbook was damaged."
+  }
 }

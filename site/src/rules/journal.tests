@@ -1,12 +1,12 @@
 import json
 
 test "a move that was chosen at an earlier exit is dropped" {
-  var first = Journal(Logbook())
+  var first = Journal(intact(Logbook()))
   first.begin(66)
-  var second = Journal(first.book)
+  var second = Journal(intact(first.book))
   first.record(66, :drive_past)
   second.record(66, :pull_in)
-  second.catch_up(first.book)
+  second.catch_up(intact(first.book))
   second.begin(66)
   second.record(67, :pull_in)
   expect json.encode(second.book) == `{"roads":[[66,["drive_past"]]]}`
@@ -21,7 +21,7 @@ type Step = begin(Tab, Road) | move(Tab, Road, Move) | hear(Tab) | fill | make_r
 test "three tabs that share full storage save just the moves that nobody got ahead of" (
   steps: List<Step>,
 ) {
-  var stored = Logbook(), is_full = false, tabs = List.filled(3, Journal(Logbook()))
+  var stored = Logbook(), is_full = false, tabs = List.filled(3, Journal(intact(Logbook())))
   var expected = Map<Int, List<Move>>()
   var waiting = List.filled(3, Map<Int, List<Move>>()), is_behind = Set<(Int, Int)>()
   for step in steps {
@@ -37,7 +37,7 @@ test "three tabs that share full storage save just the moves that nobody got ahe
       waiting[tab].get_or_insert(road, []).push(move)
     }
 
-    tabs[tab].catch_up(stored)
+    tabs[tab].catch_up(intact(stored))
     waiting[tab].retain((road, _) => not is_behind.has((tab, road)))
     is_behind.retain(it => it.0 != tab)
     if not is_full and step is not :hear(_) {

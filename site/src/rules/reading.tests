@@ -2,7 +2,7 @@ import ./road { RoadNumber }
 import ./trip { Move }
 
 // Each of these is JSON, but isn't a trip.
-const spoiled: List<Text> = [
+pub const spoiled: List<Text> = [
   `[7,["reverse"]]`, `[7,["pull_in",null]]`, `[7,"pull_in"]`, `[7]`, `[7,[],[]]`, `[0,[]]`,
   `[100000,[]]`, `["7",[]]`, `[7.5,[]]`, `[1e999,[]]`, `[7,["\ud800"]]`, `null`, `7`, `[]`,
   `{"a":1,"a":2}`, "[".repeat(500) + "]".repeat(500),
@@ -25,7 +25,29 @@ test "every entry that can be read is kept, in order, whatever is around it" (
   }
 
   text = "\{\"roads\":[{texts.join(",")}]}"
+  lost = entries.count(entry => entry is :spoiled(_))
   for found in [read(text, none), read(none, text)] {
     expect found.book.roads == kept and found.book.roads.keys() == kept.keys()
+    expect found.loss == if lost == 0 { :nothing } else { :trips(lost) }
   }
 }
+
+test "a text that isn't a list of entries is unreadable as a whole, and the inherited one stands in" {
+  text = each("", "lobster", "[]", "null", `{"roads":7}`, `{"roads":[[66,["dri`)
+  expect read(text, none) == Reading { book: Logbook(), loss: :everything }
+  expect read(none, text) == Reading { book: Logbook(), loss: :everything }
+  found = read(text, `{"roads":[[8,[]]]}`)
+  expect found.book.roads.keys() == [8] and found.loss == :everything
+}
+
+test "of two entries for one road, the first stands unless the second carries on from it" {
+  (first, second, kept) = each(
+    (`["drive_past"]`, `[]`, `["drive_past"]`),
+    (`[]`, `["drive_past"]`, `["drive_past"]`),
+    (`["drive_past"]`, `["pull_in","leave"]`, `["drive_past"]`),
+  )
+  found = read("\{\"roads\":[[66,{first}],[66,{second}]]}", none)
+  expect json.encode(found.book.roads.get(66) else []) == kept and found.loss == :trips(1)
+}
+
+expect read(none, none) == Reading { book: Logbook(), loss: :nothing }
