@@ -66,17 +66,24 @@ These are proved in site/src/art, of what the drawing code is asked to draw:
 | An album's photos are of its own exits, in order, with their true ratings. | `photos_of` |
 | A billboard is written with its owner, title and boast, an exit sign with its mile, and the postcard with its captions and scores. Wording them is only tested. This rests on Stet's experimental model of a page. | `draw_billboard`, `draw_exit_sign`, `postcard.draw`, `draw_print` |
 
-The compiler also checks that only saving the logbook and muting the sound write to the browser's storage.
+This is proved in site/src/travels.stet, and rests on the same model:
+
+| Rule | Where |
+|-|-|
+| Saving replaces the logbook's text only if it's still the text that was just read, and only with a logbook that has every trip that was read from it, in full. Setting damaged text aside never writes over the logbook. | `save`, `set_aside` |
+
+The compiler also checks that nothing but `save` and muting the sound writes to the browser's storage.
 
 ### Where the proofs stop
 
-No proof says what a view shows or which pixels get painted, or that the page passes the rules the right road and moves. The logbook's proofs are about its value, and not about the browser that keeps it. If two tabs save within a few milliseconds, one's move may be lost.
+No proof says what a view shows or which pixels get painted, or that the page passes the rules the right road and moves. Nor does one say that a move does get saved, or that muting leaves the logbook alone. A browser has no lock on its storage, so if two tabs save within a few milliseconds, one's move may be written over. That tab then warns, and its next move saves both.
 
 These are only tested:
 
 - The deal uses no card more often than the deck holds it, and each road is dealt as it always has been. Both are tried on all 99,999 roads.
 - The wording of the signs, the warnings and the album's remarks. The warnings are tried with every mix of exits, gas and film.
 - All that the page shows and does, mostly on road 66. Tests in Chromium read back the clues, the dashboard, the album and the table. They try double clicks, held keys, reloads, two tabs, full or damaged storage, a logbook from an earlier version, and windows from 320 pixels wide.
+- Each button that saves anything keeps all of 300 earlier trips, and a new road keeps their unsaved moves. Three tabs that share full storage are compared with a plain model.
 - A trip outlasts a killed browser, and every screen is painted again after a reset of the graphics. The scripts in test/ do both to a real Chromium.
 - What's on the canvases, by sample pixels. An attraction has no hard edge from the highway, and is sharp and in its true condition once you park. The saved postcard has the photos of your own album. The chart has the rival's standard, including on road 227, where she runs short of exits.
 

@@ -3,6 +3,7 @@ import json
 import router
 import storage
 import ./rules/journal { Journal }
+import ./rules/logbook { Logbook }
 import ./rules/reading { read }
 import ./rules/road { RoadNumber, road_count }
 import ./rules/trip { Move }
@@ -54,25 +55,41 @@ fn catch_up(text: Text?) {
     @journal = Journal(read(none, none))
   }
 
-  shown = moves_shown()
+  on_screen = @road_number
+  shown = moves_on(on_screen)
   @journal.catch_up(read(text, inherited))
-  if not moves_shown().starts_with(shown) { @times_overruled += 1 }
+  if not moves_on(on_screen).starts_with(shown) { @times_overruled += 1 }
 }
 
-fn moves_shown() -> List<Move> { @journal.book.roads.get(@road_number else return []) else [] }
+fn moves_on(number: RoadNumber?) -> List<Move> {
+  @journal.book.roads.get(number else return []) else []
+}
 
 // It looks again first, since a tab that was frozen hasn't heard what the others have saved.
 fn save() {
+  // A text is only replaced by a logbook that has every trip that could be read from it, in full.
+  claim before Storage.set_if_unchanged(area, key, replaced, written) {
+    area == :unsent
+      and key == logbook_key
+      and last Storage.get(:local, logbook_key) returned inherited
+      and last read(replaced, inherited) returned found
+      and any book: Logbook { json.spells(written, book) and book.grew_from(found.book) }
+  }
+
+  claim never uses Storage.set except [Storage.set_if_unchanged, set_aside]
+
   text = stored_text()
   catch_up(text)
+  merged = json.encode(@journal.book)
   if @loss != :nothing and text is some(damaged) and not set_aside(damaged) { return }
-  if Storage.set_if_unchanged(:unsent, logbook_key, text, json.encode(@journal.book)) {
-    @journal.mark_saved()
-  }
+  if Storage.set_if_unchanged(:unsent, logbook_key, text, merged) { @journal.mark_saved() }
 }
 
 // Keeps a copy beside any earlier ones, or returns false if there's no room for it.
 fn set_aside(damaged: Str) -> Bool {
+  claim before Storage.set(_, key, _) { key != logbook_key }
+  claim never uses Storage.set except [Storage.set]
+
   var key = "{logbook_key}.unread", copies = 1
   while Storage.get(:unsent, key) is some(kept) {
     if kept == damaged { return true }

@@ -163,3 +163,41 @@ test "a loss is still told while storage is full, and until any tab has saved" {
   choose(open_still("/?road=7"), "Hit the road")
   expect tab.count(role(:alert)) == 1 and not tab.is_visible(one_lost)
 }
+
+// Road 66 was begun first, and is at exit 9. Road 8 is finished.
+const many_trips: List<(Int, Text)> =
+  [(66, "--P"), (8, "PPPPPP")] + List.filled_by(300, i => (101 + i, "sP-"))
+
+// Whether the saved logbook begins with just these trips.
+fn has_saved(tab: BrowserTab, trips: [(Int, Text)]) -> Bool {
+  text = tab.stored(:unsent, "logbook") else return false
+  text.starts_with(logbook_of(trips).strip_suffix("]}") else panic("a logbook ends so"))
+}
+
+test "nothing that can be pressed drops or shortens a saved trip" {
+  set_time_limit(4m)
+  (address, button) = each(
+    ("/", "Hit the road"),
+    ("/?road=7", "Hit the road"),
+    ("/?road=8", "Drive a new road"),
+    ("/?road=9", "Drive past"),
+    ("/?road=9", "Turn sound off"),
+  )
+  tab = open_with(logbook_of(many_trips + [(9, "")]))
+  tab.visit(address)
+  wait(2s)
+  choose(tab, button)
+  expect has_saved(tab, many_trips)
+  expect opening_of(tab, 66) == "Exit 9, 5 photos left, 7 stars"
+}
+
+test "setting out on a new road keeps an old trip's unsaved moves" {
+  tab = open_with(logbook_of(many_trips))
+  tab.visit("/?road=66")
+  tab.set_storage_full(true)
+  play(tab, "-")
+  tab.click("Front page")
+  tab.set_storage_full(false)
+  choose(tab, "Hit the road")
+  expect has_saved(tab, [(66, "--P-")] + many_trips[1..])
+}

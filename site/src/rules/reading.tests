@@ -1,4 +1,4 @@
-import ./road { RoadNumber }
+import ./road { RoadNumber, road_count }
 import ./trip { Move }
 
 // Each of these is JSON, but isn't a trip.
@@ -48,6 +48,13 @@ test "of two entries for one road, the first stands unless the second carries on
   )
   found = read("\{\"roads\":[[66,{first}],[66,{second}]]}", none)
   expect json.encode(found.book.roads.get(66) else []) == kept and found.loss == :trips(1)
+}
+
+test "one damaged entry costs nothing else in the largest logbook" {
+  entries = List.filled_by(road_count, i => "[{i + 1},[\"pull_in\",\"leave\"]]")
+  found = read("\{\"roads\":[null,{entries.join(",")}]}", none)
+  expect found.loss == :trips(1) and found.book.roads.size == road_count
+  expect found.book.roads.all((_, moves) => moves == [:pull_in, :leave])
 }
 
 expect read(none, none) == Reading { book: Logbook(), loss: :nothing }
