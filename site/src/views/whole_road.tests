@@ -10,7 +10,8 @@ fn column_of(tab: BrowserTab, place: Int) -> Text {
 }
 
 fn initials(words: Str) -> Text {
-  words.replace("Passed", "-").replace("Stopped", "s").replace("Photo", "P").replace(" ", "")
+  letters = words.replace("Passed", "-").replace("Stopped", "s").replace("Photo", "P")
+  letters.replace("Trip over", ".").replace(" ", "")
 }
 
 test "the table has the truth about every exit, and what each driver did there" {
@@ -26,6 +27,14 @@ test "the table has the truth about every exit, and what each driver did there" 
   expect initials(column_of(tab, 7)) == "-s--PP--PP--PP--"
   expect column_of(tab, 8).trim() == "8 8 8 8 7 7 7 7 6 6 6 6 5 5"
   expect initials(column_of(tab, 9)) == "--PPPP---P----P-"
+}
+
+test "the table says where each driver's trip was already over" {
+  tab = reopen_road_66("PPPPPP")
+  tab.click("Every exit, as a table")
+  expect initials(column_of(tab, 6)) == "PPPPPP.........."
+  expect initials(column_of(tab, 7)) == "-s--PP--PP--PP.."
+  expect initials(column_of(tab, 9)) == "--PPPP---P----P."
 }
 
 // The chart has 66 pixels of labels and then 16 columns. Its bars rise from 264, by 13 for a star.
