@@ -66,7 +66,8 @@ spec fn tells_the_truth(recap: Recap, results: Results, exit: Exit) -> Bool {
 
 spec fn describes(shown: Outcome, trip: Trip, exit: Exit) -> Bool {
   (shown == :photographed) == trip.album.has(exit)
-    and (shown == :passed) == not trip.stops.has(exit)
+    and (shown == :stopped) == (trip.stops.has(exit) and not trip.album.has(exit))
+    and (shown == :passed) == (exit < trip.exit and not trip.stops.has(exit))
 }
 
 fn outcome(trip: Trip, exit: Exit) -> Outcome {
