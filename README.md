@@ -52,7 +52,7 @@ These are proved for every road and every sequence of moves. The claims are in s
 | She stops where the middle of the range meets her standard, or is half a star short and she has gas to spare. She photographs what meets it, and settles for less only when short of gas. Her trip always ends, with six photos. | `rival.choose`, `rival.drive` |
 | The all-knowing score is never below yours or the rival's, and comes from a trip that keeps the same rules. | `is_never_beaten`, `Results`, `trucker.drive` |
 | The three trips that the album compares are the one that your moves make, the rival's and the trucker's. Who won, and by how much, agrees with their scores. | `Results.new`, `Results.standing` |
-| The figures for the chart and the table are each exit's own, with what each driver did there and the standard that the rival had there. | `recaps` |
+| The figures for the chart and the table are each exit's own, with what each driver did there and the standard that the rival had there. An exit that a driver never reached is neither passed nor stopped at. The table calls it "Trip over". | `recaps` |
 | A new road starts with no moves. Recording a move only adds it to the end of its own road's list. | `Logbook`, `Logbook.begin`, `Logbook.record` |
 | When a tab takes in what's saved, it has every saved trip in full. On a road where another tab has saved a move, it has just that trip, so a move that was chosen before the other tab's is dropped. On every other road it keeps its own moves. | `Journal`, `Journal.catch_up` |
 | A logbook that the page has saved reads back as it was. From a damaged one, every road whose entry could be read is kept, with its own moves. Telling which entries can be read, and counting the others, is only tested. | `read`, `book_of` |

@@ -70,6 +70,6 @@ fn draw_outcome(pen: Pen, outcome: Outcome, y: F64, radius: F64) {
       disc(pen, "#ffd23a", 0, y, radius - 2.0)
     }
     :stopped => disc(pen, "#1f9a98", 0, y, radius * 0.55)
-    :passed => {}
+    :passed | :unreached => {}
   }
 }

@@ -9,6 +9,7 @@ pub table Outcome | label: Str {
   photographed    | "Photo"
   stopped         | "Stopped"
   passed          | "Passed"
+  unreached       | "Trip over"
 }
 
 pub data Recap {
@@ -75,7 +76,9 @@ fn outcome(trip: Trip, exit: Exit) -> Outcome {
     :photographed
   } else if trip.stops.has(exit) {
     :stopped
-  } else {
+  } else if exit < trip.exit {
     :passed
+  } else {
+    :unreached
   }
 }

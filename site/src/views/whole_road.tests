@@ -23,10 +23,10 @@ test "the table has the truth about every exit, and what each driver did there" 
   expect tab.texts(css("tbody tr:nth-child(6) > *"))[1..3] == ["Sedan Stonehenge", "Honest Gus"]
   expect column_of(tab, 4) == "8 11 7 9 9 13 7 4 9 16 5 8 5 7 16 5"
   expect column_of(tab, 5) == "2 5 7 9 8 9 6 1 6 10 2 4 5 7 10 4"
-  expect initials(column_of(tab, 6)) == "sP-PP-P--P----P-"
-  expect initials(column_of(tab, 7)) == "-s--PP--PP--PP--"
+  expect initials(column_of(tab, 6)) == "sP-PP-P--P----P."
+  expect initials(column_of(tab, 7)) == "-s--PP--PP--PP.."
   expect column_of(tab, 8).trim() == "8 8 8 8 7 7 7 7 6 6 6 6 5 5"
-  expect initials(column_of(tab, 9)) == "--PPPP---P----P-"
+  expect initials(column_of(tab, 9)) == "--PPPP---P----P."
 }
 
 test "the table says where each driver's trip was already over" {
@@ -35,6 +35,14 @@ test "the table says where each driver's trip was already over" {
   expect initials(column_of(tab, 6)) == "PPPPPP.........."
   expect initials(column_of(tab, 7)) == "-s--PP--PP--PP.."
   expect initials(column_of(tab, 9)) == "--PPPP---P----P."
+}
+
+test "a trip is over when the gas runs out, but not while exits are still being passed" {
+  (driven, shown) =
+    each(("-ssssssss", "-ssssssss......."), ("P---------------", "P---------------"))
+  tab = reopen_road_66(driven)
+  tab.click("Every exit, as a table")
+  expect initials(column_of(tab, 6)) == shown
 }
 
 // The chart has 66 pixels of labels and then 16 columns. Its bars rise from 264, by 13 for a star.
