@@ -63,6 +63,13 @@ test "the dashboard counts photos, stars, stops and miles" {
     == [4, 3, 2]
 }
 
+test "parked at an exit, the odometer gives that exit's number" {
+  (plan, reading) = each(("---------", "Mile 24 of 40"), ("---------------", "Mile 39 of 40"))
+  tab = reopen_road_66(plan)
+  choose(tab, "Take the exit")
+  expect tab.texts(css(".mile")) == [reading]
+}
+
 test "the notebook has an owner's habit only once the car has parked at one of their attractions" {
   tab = start_road_66()
   play(tab, "s-")
