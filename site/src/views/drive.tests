@@ -1,5 +1,6 @@
+import json
 import test_tabs { BrowserTab, TestColor, css, open_tab, wait }
-import ../driver { choose, play, reopen_road_66, start_road_66 }
+import ../driver { choose, moves_of, play, reopen_road_66, start_road_66 }
 
 with test_tabs
 
@@ -68,6 +69,28 @@ test "parked at an exit, the odometer gives that exit's number" {
   tab = reopen_road_66(plan)
   choose(tab, "Take the exit")
   expect tab.texts(css(".mile")) == [reading]
+}
+
+// The car is moved on as if by another tab, since no one trip has the gas to park everywhere.
+test "wherever the car can wait or park, the odometer agrees with the exit's number" {
+  set_time_limit(3m)
+  tab = reopen_road_66("")
+  var disagreements = List<Text>()
+  for exit in 0..16 {
+    for is_parked in [false, true] {
+      var moves = moves_of("-".repeat(exit))
+      if is_parked { moves.push(:pull_in) }
+      tab.store(:unsent, "logbook", json.fill(`{"roads":[[66,?]]}`, moves))
+      wait(2s)
+      expect tab.is_enabled(if is_parked { "Take the photo" } else { "Take the exit" })
+      (sign, odometer) = (tab.texts(css(".exit-number"))[0], tab.texts(css(".mile"))[0])
+      if odometer != "{sign.replace("Exit", "Mile")} of 40" {
+        disagreements.push("{sign}: {odometer}")
+      }
+    }
+  }
+
+  expect disagreements == []
 }
 
 test "the notebook has an owner's habit only once the car has parked at one of their attractions" {
