@@ -81,6 +81,7 @@ No proof says what a view shows or which pixels get painted, or that the page pa
 These are only tested:
 
 - The deal uses no card more often than the deck holds it, and each road is dealt as it always has been. Both are tried on all 99,999 roads.
+- Parked or waiting at an exit, the odometer gives that exit's number. It's read at all 16.
 - The wording of the signs, the warnings and the album's remarks. The warnings are tried with every mix of exits, gas and film.
 - All that the page shows and does, mostly on road 66. Tests in Chromium read back the clues, the dashboard, the album and the table. They try double clicks, held keys, reloads, two tabs, full or damaged storage, a logbook from an earlier version, and windows from 320 pixels wide.
 - Each button that saves anything keeps all of 300 earlier trips, and a new road keeps their unsaved moves. Three tabs that share full storage are compared with a plain model.

@@ -1,6 +1,6 @@
 // Where things are along the highway. A position is in the scenery's own yards from the start,
 // which are far longer than real ones, so that a mile goes by in a moment.
-import ../rules/road { Exit, all_exits, exit_count, road_miles }
+import ../rules/road { Exit, all_exits, exit_count, mile_of, road_miles }
 import ../rules/trip { Trip }
 import ./drawing { smooth_step }
 
@@ -31,6 +31,12 @@ pub fn destination(trip: Trip) -> F64 {
 
 pub fn mile_at(position: F64) -> F64 { min(position / yards_per_mile, F64(road_miles)) }
 
+// The side road doesn't count, so it gives an exit's own number until the car has left there.
+pub fn odometer_at(position: F64) -> Int {
+  here = all_exits.first_where(exit => 0.0 <= position - choosing_point(exit) <= parking_offset)
+  if here is some(exit) { mile_of(exit) } else { mile_at(position).to_int_clamped(0, road_miles) }
+}
+
 pub fn day_at(position: F64) -> F64 { position / road_end }
 
 // How far out the side road of this exit is, from 0 on the highway to 1 at the attraction.
@@ -59,6 +65,12 @@ test "while the driver chooses or is parked, no other exit is in view" {
   exit = each(0..exit_count)
   expect exits_near(choosing_point(exit)) == [exit]
   expect exits_near(choosing_point(exit) + parking_offset) == [exit]
+}
+
+test "the odometer counts each mile in turn" {
+  readings = List.filled_by(5001, yard => odometer_at(F64(yard)))
+  expect readings[0] == 0 and readings.last() == road_miles
+  for yard in 1..readings.size { expect readings[yard] - readings[yard - 1] is 0 | 1 }
 }
 
 expect exits_near(0.0).is_empty() and exits_near(road_end).is_empty()

@@ -48,10 +48,8 @@ pub view Notebook(trip: Trip) {
 }
 
 pub view Odometer(trip: Trip, position: F64) {
-  mile = route.mile_at(position)
-
   <div class="odometer">
-    <span class="mile">"Mile {mile.floor().to_fixed(0)} of {road_miles}"</span>
+    <span class="mile">"Mile {route.odometer_at(position)} of {road_miles}"</span>
     <span class="track" aria-hidden="true">
       for exit in all_exits {
         <span
@@ -62,7 +60,7 @@ pub view Odometer(trip: Trip, position: F64) {
           style.left="{percent_of_road(route.mile_at(route.choosing_point(exit)))}%"
         ></span>
       }
-      <span class="you" style.left="{percent_of_road(mile)}%"></span>
+      <span class="you" style.left="{percent_of_road(route.mile_at(position))}%"></span>
     </span>
   </div>
 }
