@@ -19,7 +19,7 @@ It's written in Stet, whose pages are experimental. It has been tried only in Ch
 
 ## Roads and trips
 
-- **The game picks roads that can be won.** That's an undriven road where the Old Trucker outscores Aunt Prudence, or any undriven road if none of those is left. A link opens any road, including the 20,999 of the 99,999 where she can only be tied.
+- **The game picks roads that can be won.** That's an undriven road where the Old Trucker outscores Aunt Prudence, or any undriven road if none of those is left. A link opens any road, including the 20,999 of the 99,999 where she can only be tied. Once every road has been begun, the front page says so, and no new one is offered.
 - **The dashboard and Aunt Prudence don't use earlier billboards,** or that no two owners share a habit. That's a careful player's edge, and the rules dialog says so.
 - **The front page lists the four trips that were begun last.** While there are more, "Older trips" lists up to twenty more with each press, newest first.
 - **A damaged entry in the logbook costs only its own trip.** The page says how many were lost, or that earlier trips couldn't be read if the text as a whole is unreadable, until the logbook is next saved. Text that isn't JSON, such as one that was cut short, is unreadable as a whole. The unreadable text stays in the browser, under "logbook.unread", though the page can't bring it back. A lost road can be driven afresh, which is the one exception to the rule that a road is driven once. If damage leaves two entries for one road, the first stands unless the second carries on from it, and the other counts as lost.
@@ -53,6 +53,7 @@ These are proved for every road and every sequence of moves. The claims are in s
 | The all-knowing score is never below yours or the rival's, and comes from a trip that keeps the same rules. | `is_never_beaten`, `Results`, `trucker.drive` |
 | The three trips that the album compares are the one that your moves make, the rival's and the trucker's. Who won, and by how much, agrees with their scores. | `Results.new`, `Results.standing` |
 | The figures for the chart and the table are each exit's own, with what each driver did there and the standard that the rival had there. An exit that a driver never reached is neither passed nor stopped at. The table calls it "Trip over". | `recaps` |
+| The road that's picked is undriven, and one is picked unless all have been begun. If the Old Trucker outscores the rival on any undriven road, he does on the one that's picked. That both buttons use this pick is only tested. | `pick_road`, `can_be_won`, `trucker.score` |
 | A new road starts with no moves. Recording a move only adds it to the end of its own road's list. | `Logbook`, `Logbook.begin`, `Logbook.record` |
 | When a tab takes in what's saved, it has every saved trip in full. On a road where another tab has saved a move, it has just that trip, so a move that was chosen before the other tab's is dropped. On every other road it keeps its own moves. | `Journal`, `Journal.catch_up` |
 | A logbook that the page has saved reads back as it was. From a damaged one, every road whose entry could be read is kept, with its own moves. Telling which entries can be read, and counting the others, is only tested. | `read`, `book_of` |

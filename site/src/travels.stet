@@ -4,6 +4,7 @@ import router
 import storage
 import ./rules/journal { Journal }
 import ./rules/logbook { Logbook }
+import ./rules/new_road { pick_road }
 import ./rules/reading { read }
 import ./rules/road { RoadNumber, road_count }
 import ./rules/trip { Move }
@@ -22,6 +23,7 @@ live other_tabs = storage.watch(logbook_key, on.outside_change: catch_up(stored_
 pub live book = @journal.book
 pub live loss = @journal.saved.loss
 pub live has_unsaved_moves = @journal.has_unsaved_moves()
+pub live has_driven_every_road = @book.roads.size == road_count
 pub live road_asked_for = router.query("road")
 pub live road_number = RoadNumber.of(@road_asked_for?.to_int() else 0)
 
@@ -32,10 +34,8 @@ pub fn set_out(number: RoadNumber) {
 }
 
 pub fn set_out_on_new_road() {
-  var number: RoadNumber = 1 + Random.below(road_count)
-  while @book.roads.has(number) { number = 1 + Random.below(road_count) }
-
-  set_out(number)
+  catch_up(stored_text())
+  set_out(pick_road(@book, 1 + Random.below(road_count)) else return)
 }
 
 pub fn record(number: RoadNumber, move: Move) {

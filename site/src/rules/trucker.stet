@@ -37,6 +37,26 @@ pub fn drive(road: Road) -> Trip {
   trip
 }
 
+// His score, by a way that's quick enough to try on thousands of roads at one press of a button.
+pub fn score(road: Road) -> Int {
+  claim result == drive(road).score()
+
+  // For each amount of film, this has the most that could be scored at the exits done so far.
+  var best = List.filled(exposures + 1, 0)
+  for exit in reverse 0..exit_count {
+    invariant best.size == exposures + 1
+    invariant every film in 0..=exposures { best[film] == best_from(road, exit, film) }
+
+    best = List.filled_by(exposures + 1, film => if film == 0 {
+      0
+    } else {
+      max(road.stars(exit) + best[film - 1], best[film])
+    })
+  }
+
+  best[exposures]
+}
+
 // The all-knowing score is never below that of any trip on the same road, finished or not.
 pub proof fn is_never_beaten(road: Road, trip: Trip) {
   require trip.is_on(road)

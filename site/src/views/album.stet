@@ -42,7 +42,11 @@ pub view Album(number: RoadNumber, results: Results) {
         </section>
       </div>
       <div class="actions">
-        <button class="primary" on.click={travels.set_out_on_new_road()}>"Drive a new road"</button>
+        if not travels.has_driven_every_road {
+          <button class="primary" on.click={travels.set_out_on_new_road()}>
+            "Drive a new road"
+          </button>
+        }
         <Sharing number={number} results={results}/>
       </div>
       <WholeRoad results={results}/>

@@ -63,6 +63,8 @@ view Start() {
     if travels.road_number is some(number) {
       <button class="primary" autofocus on.click={travels.set_out(number)}>"Hit the road"</button>
       <p>"You've been sent down road {number}."</p>
+    } else if travels.has_driven_every_road {
+      <p>"You've set out on every road there is."</p>
     } else {
       <button class="primary" autofocus on.click={travels.set_out_on_new_road()}>
         "Hit the road"
