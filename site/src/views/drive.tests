@@ -147,6 +147,17 @@ test "while the rules are open, the keys don't drive" {
   expect tab.is_visible("Back to the road")
 }
 
+// The clues at exit 2 show that the Colonel adds at least 2, so his 11 at exit 4 can't be a 10.
+test "the dashboard doesn't use earlier billboards, and the rules say so" {
+  tab = reopen_road_66("-")
+  expect tab.texts(css(".clue"))[2] == "So it's 5 to 10 stars"
+  tab.click("Rules")
+  rules = css("dialog")
+  expect tab.has_text(rules, "No two owners share a habit.")
+  expect tab.has_text(rules, "The dashboard doesn't use this, or earlier billboards")
+  expect tab.has_text(rules, "The Old Trucker. He knows the whole road")
+}
+
 test "a warning comes on when the gas has no stop to spare" {
   tab = reopen_road_66("s")
   warning = css(".warning-light")

@@ -27,6 +27,11 @@ pub view Help(on.close) {
         "The haze can make things look up to {thickest_haze} stars better or worse."
       </p>
       <p>
+        <strong>"Your edge. "</strong>
+        "No two owners share a habit. The dashboard doesn't use this, or earlier billboards, "
+        "so you can sometimes rule out more than it does."
+      </p>
+      <p>
         <strong>"The gas. "</strong>
         "There's enough for {most_stops} stops, with or without a photo. "
         "The trip ends when the road, the film or the gas runs out."
@@ -35,6 +40,11 @@ pub view Help(on.close) {
         <strong>"Aunt Prudence. "</strong>
         "She gets the same clues, film and gas. She holds out for 8 stars at first, and for one "
         "fewer every ten miles, but will take anything rather than waste an exposure."
+      </p>
+      <p>
+        <strong>"The Old Trucker. "</strong>
+        "He knows the whole road, and always brings home the best album that there is. "
+        "You can match his score, but never beat it."
       </p>
       <shortcuts.Sheet commands={commands}/>
       <button class="primary" on.click={on.close()}>"Back to the road"</button>
