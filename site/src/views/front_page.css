@@ -1,5 +1,7 @@
 .front { display: grid; grid-template-columns: minmax(0, 30rem) 1fr }
-.poster { position: relative; order: 1 }
+
+/* However long the list of trips, the picture is no taller than the window. */
+.poster { position: sticky; top: 0; order: 1; max-height: 100dvh }
 
 .pitch {
   display: grid;
@@ -57,9 +59,10 @@ nav a {
 }
 
 nav a:hover { color: #c8402f }
+nav button { margin-top: 0.3rem }
 
 @media (max-width: 800px) {
   .front { grid-template: minmax(14rem, 1fr) auto / minmax(0, 1fr) }
-  .poster { order: 0 }
+  .poster { position: relative; order: 0 }
   .pitch { gap: 1rem; padding: 1.2rem; border-top: 6px solid #1f9a98; border-right: 0 }
 }

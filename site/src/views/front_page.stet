@@ -9,7 +9,8 @@ import ../travels
 import ../words
 import ./windshield { Windshield }
 
-const trips_listed = 4
+const trips_at_first = 4
+const trips_per_press = 20
 
 // This lobster belongs to no road, so the picture gives nothing away.
 const poster = Scene {
@@ -77,16 +78,26 @@ view Start() {
 }
 
 view PastTrips() {
+  var listed = trips_at_first
+
   live newest_first = travels.book.roads.keys().reversed()
+
+  // The focus goes to the first of the older trips, since the button moves down or goes.
+  fn list_older() {
+    first_older = @newest_first.get(@listed) else return
+    @listed += trips_per_press
+    Window.focus("trip-{first_older}")
+  }
 
   if not @newest_first.is_empty() {
     <nav aria-label="Your latest trips">
       <h2>"Your latest trips"</h2>
-      for number in @newest_first[..min(@newest_first.size, trips_listed)] {
-        <a href="/?road={number}">
+      for number in @newest_first[..min(@newest_first.size, @listed)] {
+        <a id="trip-{number}" href="/?road={number}">
           <strong>"Road {number}"</strong> <span>{summary(number)}</span>
         </a>
       }
+      if @listed < @newest_first.size { <button on.click={list_older()}>"Older trips"</button> }
     </nav>
   }
 }
