@@ -60,14 +60,17 @@ view HowToPlay() {
 }
 
 view Start() {
+  // On a phone, taking the focus would scroll the news of a lost trip off the screen.
+  live takes_focus = travels.loss == :nothing
+
   <div class="start">
     if travels.road_number is some(number) {
-      <button class="primary" autofocus on.click={travels.set_out(number)}>"Hit the road"</button>
+      <button class="primary" autofocus={@takes_focus} on.click={travels.set_out(number)}>"Hit the road"</button>
       <p>"You've been sent down road {number}."</p>
     } else if travels.has_driven_every_road {
       <p>"You've set out on every road there is."</p>
     } else {
-      <button class="primary" autofocus on.click={travels.set_out_on_new_road()}>
+      <button class="primary" autofocus={@takes_focus} on.click={travels.set_out_on_new_road()}>
         "Hit the road"
       </button>
       if travels.road_asked_for is not none {

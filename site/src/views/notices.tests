@@ -1,5 +1,5 @@
-import test_tabs { BrowserTab, css, role }
-import ../driver { choose, play, reopen_road_66, start_road_66 }
+import test_tabs { BrowserTab, css, role, wait }
+import ../driver { choose, open_still, play, reopen_road_66, start_road_66 }
 
 with test_tabs
 
@@ -33,6 +33,15 @@ test "with the warning on, both choices still show without scrolling" {
     choices = tab.bounding_box(css(".choices"))
     expect tab.bounding_box(role(:alert)).y == 0.0 and choices.y + choices.height <= F64(height)
   }
+}
+
+test "on a small phone, the front page opens with the news of a loss in view" {
+  tab = open_still("/")
+  tab.resize(340, 560)
+  tab.store(:unsent, "logbook", `{"roads":[[8,[]],[7,["reverse"]]]}`)
+  tab.visit(each("/", "/?road=7"))
+  wait(1s)
+  expect tab.bounding_box(role(:alert)).y == 0.0
 }
 
 // There's at least one for each layout in the style sheets.
