@@ -86,7 +86,7 @@ These are only tested:
 - The wording of the signs, the warnings and the album's remarks. The warnings are tried with every mix of exits, gas and film.
 - All that the page shows and does, mostly on road 66. Tests in Chromium read back the clues, the dashboard, the album and the table. They try double clicks, held keys, reloads, two tabs, full or damaged storage, a logbook from an earlier version, and windows from 320 pixels wide.
 - Each button that saves anything keeps all of 300 earlier trips, and a new road keeps their unsaved moves. Three tabs that share full storage are compared with a plain model.
-- A trip outlasts a killed browser, and every screen is painted again after a reset of the graphics. The scripts in test/ do both to a real Chromium.
+- A trip outlasts a killed browser and a spell of full storage, and every screen is painted again after a reset of the graphics. The scripts in test/ do all three to a real Chromium.
 - What's on the canvases, by sample pixels. An attraction has no hard edge from the highway, and is sharp and in its true condition once you park. The saved postcard has the photos of your own album. The chart has the rival's standard, including on road 227, where she runs short of exits.
 
 The artwork and the placing of text on the canvases were checked only by eye. The sounds run in the tests, but nobody has listened to them.

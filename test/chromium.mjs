@@ -73,6 +73,7 @@ export async function openBrowser(profile) {
   const waitFor = (label) => expectSoon(label, () => run(`!!${hasButton(label)}`), true);
 
   return {
+    run,
     waitFor,
     visit: (address) => tell("Page.navigate", { url: origin + address }),
     texts: (selector) =>

@@ -1,0 +1,25 @@
+#!/usr/bin/env node
+// The page tests only pretend that storage is full. This fills a real browser's, then makes room.
+import { expectSoon, openBrowser } from "./chromium.mjs";
+
+const browser = await openBrowser("player");
+const warning = () => browser.texts("[role=alert]");
+
+await browser.visit("/?road=66");
+await browser.choose("Hit the road", "Drive past");
+await browser.run(`
+  for (let size = 1 << 23, ballast = ""; size > 0; size >>= 1) {
+    try {
+      localStorage.ballast = ballast + "x".repeat(size);
+      ballast = localStorage.ballast;
+    } catch {}
+  }`);
+await browser.choose("Drive past", "Take the exit");
+await expectSoon("the warning", async () => (await warning()).includes("A reload will lose"), true);
+
+await browser.run(`localStorage.removeItem("ballast")`);
+await browser.choose("Take the photo");
+await expectSoon("the warning, once there's room", warning, "");
+await browser.visit("/");
+await expectSoon("the trip", () => browser.texts("nav span"), "Under way, with 5 photos left");
+await browser.kill();
