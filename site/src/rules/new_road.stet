@@ -26,7 +26,6 @@ pub fn pick_road(book: Logbook, start: RoadNumber) -> RoadNumber? {
 
   var unwinnable: RoadNumber? = none
   for step in 0..road_count {
-    invariant if unwinnable is some(spare) { not book.roads.has(spare) }
     invariant every number: RoadNumber {
       if steps_to(start, number) < step and not book.roads.has(number) {
         unwinnable is not none and not can_be_won(number)

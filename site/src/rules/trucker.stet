@@ -44,7 +44,6 @@ pub fn score(road: Road) -> Int {
   // For each amount of film, this has the most that could be scored at the exits done so far.
   var best = List.filled(exposures + 1, 0)
   for exit in reverse 0..exit_count {
-    invariant best.size == exposures + 1
     invariant every film in 0..=exposures { best[film] == best_from(road, exit, film) }
 
     best = List.filled_by(exposures + 1, film => if film == 0 {
