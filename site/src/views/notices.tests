@@ -44,6 +44,17 @@ test "on a small phone, the front page opens with the news of a loss in view" {
   expect tab.bounding_box(role(:alert)).y == 0.0
 }
 
+test "the keys drive under a notice, though nothing has the focus" {
+  tab = open_still("/")
+  tab.store(:unsent, "logbook", `{"roads":[[66,["drive_past"]],[7,["reverse"]]]}`)
+  tab.visit("/?road=66")
+  wait(1s)
+  expect tab.count(role(:alert)) == 1
+  tab.press("left")
+  wait(2s)
+  expect tab.is_visible("Exit 7")
+}
+
 // There's at least one for each layout in the style sheets.
 const windows = [
   (320, 480), (340, 640), (568, 320), (600, 700), (844, 390), (920, 640), (1280, 800),
