@@ -22,8 +22,12 @@ It's written in Stet, whose pages are experimental. It has been tried only in Ch
 - **The game picks roads that can be won.** That's an undriven road where the Old Trucker outscores Aunt Prudence, or any undriven road if none of those is left. A link opens any road, including the 20,999 of the 99,999 where she can only be tied. Once every road has been begun, the front page says so, and no new one is offered.
 - **The dashboard and Aunt Prudence don't use earlier billboards,** or that no two owners share a habit. That's a careful player's edge, and the rules dialog says so.
 - **The front page lists the four trips that were begun last.** While there are more, "Older trips" lists up to twenty more with each press, newest first.
-- **A damaged entry in the logbook costs only its own trip.** The page says how many were lost, or that earlier trips couldn't be read if the text as a whole is unreadable, until the logbook is next saved. Text that isn't JSON, such as one that was cut short, is unreadable as a whole. The unreadable text stays in the browser, under "logbook.unread", though the page can't bring it back. A lost road can be driven afresh, which is the one exception to the rule that a road is driven once. If damage leaves two entries for one road, the first stands unless the second carries on from it, and the other counts as lost.
-- **The game plays on when storage is full,** and warns above the screen that a reload will lose the latest moves. A failure to save the choice of sound gets no warning. Once there's room, the next move saves them all, and keeps what other tabs have saved. If two tabs moved on the same road, the trip that was saved stands, even if their moves agree as far as it goes.
+- **A damaged entry in the logbook costs only its own trip.** The page says how many were lost, or that earlier trips couldn't be read if the text as a whole is unreadable, until the logbook is next saved.
+  - A lost road can be driven afresh, though the player may remember it.
+  - Text that isn't JSON, such as one that was cut short, is unreadable as a whole.
+  - Damaged text is copied to "logbook.unread" before it's replaced, though the page can't bring it back.
+  - Of two entries for one road, the first stands unless the second carries on from it. The other counts as lost.
+- **The game plays on when storage is full,** and warns above the screen that a reload will lose the latest moves. Once there's room, the next move saves them all, and keeps what other tabs have saved. If two tabs moved on the same road, the trip that was saved stands, even if their moves agree as far as it goes. A failure to save the choice of sound gets no warning.
 - **An open tab remembers its trips.** If they're damaged or written over in storage, its next move saves them again. If storage is cleared, it forgets them.
 
 ## Choices that the brief left open
@@ -52,11 +56,11 @@ These are proved for every road and every sequence of moves. The claims are in s
 | She stops where the middle of the range meets her standard, or is half a star short and she has gas to spare. She photographs what meets it, and settles for less only when short of gas. Her trip always ends, with six photos. | `rival.choose`, `rival.drive` |
 | The all-knowing score is never below yours or the rival's, and comes from a trip that keeps the same rules. | `is_never_beaten`, `Results`, `trucker.drive` |
 | The three trips that the album compares are the one that your moves make, the rival's and the trucker's. Who won, and by how much, agrees with their scores. | `Results.new`, `Results.standing` |
-| The figures for the chart and the table are each exit's own, with what each driver did there and the standard that the rival had there. An exit that a driver never reached is neither passed nor stopped at. The table calls it "Trip over". | `recaps` |
+| The figures for the chart and the table are each exit's own, with what each driver did there and the standard that the rival had there. An exit that a driver never reached is neither passed nor stopped at. | `recaps` |
 | The road that's picked is undriven, and one is picked unless all have been begun. If the Old Trucker outscores the rival on any undriven road, he does on the one that's picked. That both buttons use this pick is only tested. | `pick_road`, `can_be_won`, `trucker.score` |
 | A new road starts with no moves. Recording a move only adds it to the end of its own road's list. | `Logbook`, `Logbook.begin`, `Logbook.record` |
 | When a tab takes in what's saved, it has every saved trip in full. On a road where another tab has saved a move, it has just that trip, so a move that was chosen before the other tab's is dropped. On every other road it keeps its own moves. | `Journal`, `Journal.catch_up` |
-| A logbook that the page has saved reads back as it was. From a damaged one, every road whose entry could be read is kept, with its own moves. Telling which entries can be read, and counting the others, is only tested. | `read`, `book_of` |
+| A logbook that the page has saved reads back as it was. Putting a damaged one's readable entries together keeps each of their roads, with moves of its own. Finding those entries, counting the others and reading an earlier version's logbook are only tested. | `read`, `book_of` |
 | A longer list of moves keeps every photo and stop so far, never goes back, and gains nothing at an exit that was passed. | `replay`, `more_moves_never_go_back`, `growing_never_turns_back` |
 
 These are proved in site/src/art, of what the drawing code is asked to draw:
@@ -82,6 +86,7 @@ No proof says what a view shows or which pixels get painted, or that the page pa
 These are only tested:
 
 - The deal uses no card more often than the deck holds it, and each road is dealt as it always has been. Both are tried on all 99,999 roads.
+- The table's words, such as "Trip over" at an exit that a driver never reached.
 - Parked or waiting at an exit, the odometer gives that exit's number. It's read at all 16.
 - The wording of the signs, the warnings and the album's remarks. The warnings are tried with every mix of exits, gas and film.
 - All that the page shows and does, mostly on road 66. Tests in Chromium read back the clues, the dashboard, the album and the table. They try double clicks, held keys, reloads, two tabs, full or damaged storage, a logbook from an earlier version, and windows from 320 pixels wide.
@@ -95,9 +100,9 @@ The artwork and the placing of text on the canvases were checked only by eye. Th
 
 | In site/src | |
 |-|-|
-| rules/ | The deck, a trip, the two other drivers and the logbook. It has no vars or views. |
+| rules/ | The deck, a trip, the two other drivers, the pick of a new road, and the logbook with how it's read and merged. It has no vars or views. |
 | art/ | Everything that's drawn on a canvas. There are no picture files, apart from the tab's icon. |
-| views/ | The front page, the drive and the album. |
+| views/ | The front page, the drive, the album and the notices above them. |
 | travels.stet, words.stet, sound.stet | Saving and the address, the sentences, and the tones. |
 
 The page uses Stet's look, icons, dialog, shortcuts, toasts and extra/data_table. The warning about saving isn't a toast or Stet's own notice, since those float over the choices. The chart is drawn by hand, since this copy of Stet has no part for charts.
