@@ -65,7 +65,9 @@ view Start() {
 
   <div class="start">
     if travels.road_number is some(number) {
-      <button class="primary" autofocus={@takes_focus} on.click={travels.set_out(number)}>"Hit the road"</button>
+      <button class="primary" autofocus={@takes_focus} on.click={travels.set_out(number)}>
+        "Hit the road"
+      </button>
       <p>"You've been sent down road {number}."</p>
     } else if travels.has_driven_every_road {
       <p>"You've set out on every road there is."</p>
