@@ -2,7 +2,7 @@
 
 A take-it-or-leave-it road trip game, drawn on a 2D canvas. You have six exposures and forty miles of giant lobsters, leaning teapots and concrete dinosaurs. At each of 16 exits you get a boastful billboard and a blur on the horizon, and you take the exit or drive past for good. If you stop, you see what it's really worth, from 1 to 10 stars, and decide whether it deserves a picture. Your album is scored against sensible Aunt Prudence, and against the Old Trucker, who knows the whole road.
 
-Use the two buttons, or the ← and → keys. `?` shows the rules. At the end you can see everything that you missed, save the album as a postcard, or copy a link that sends a friend down the same road.
+Use the two buttons, or the ← and → keys. `?` shows the rules. At the end you can see everything that you missed, save the album as a postcard, or copy a link that challenges a friend to beat your trip.
 
     stet run --watch    # serves it at http://127.0.0.1:8080
     stet test --scripts # needs Node 22.15 or later, and Chromium
@@ -16,6 +16,9 @@ It's written in Stet, whose pages are experimental. It has been tried only in Ch
 - A saved trip that can be read is never lost or turned back, whatever happens to another entry or in another tab.
 - While an undriven road can be won, every road that the game picks can be.
 - Every road keeps its attractions, clues and scores, so a link or a saved trip always opens on the same road.
+- Until your trip is over, nothing shown about another driver depends on the exit that you're at or a later one, or gives the rating of an attraction that you didn't stop at.
+- A friend's score is what their trip earns by your rules, so it's never above the Old Trucker's.
+- No link ever changes a move of yours.
 
 ## Roads and trips
 
@@ -29,6 +32,21 @@ It's written in Stet, whose pages are experimental. It has been tried only in Ch
   - Of two entries for one road, the first stands unless the second carries on from it. The other counts as lost.
 - **The game plays on when storage is full,** and warns above the screen that a reload will lose the latest moves. Once there's room, the next move saves them all, and keeps what other tabs have saved. If two tabs moved on the same road, the trip that was saved stands, even if their moves agree as far as it goes. A failure to save the choice of sound gets no warning.
 - **An open tab remembers its trips.** If they're damaged or written over in storage, its next move saves them again. If storage is cleared, it forgets them.
+
+## Friends
+
+- **"Challenge a friend" asks your name, and remembers it.** A name is 1 to 12 characters once spaces at its ends are dropped. A character is what a reader would count as one, such as a flag or a letter with its accents. If the browser won't copy the link, it's shown.
+- **The link has the road, your name and your finished trip,** and needs no server. The name and the trip are a run of letters, whose length depends only on the name. That hides them from a glance, but not from someone who reads this code, and a link doesn't prove who sent it.
+- **A friend joins when you hit the road,** or at once on a road that you've begun or finished. A challenge that's cut short or changed, or isn't a finished trip within the rules, is said to be unreadable, and the road opens without it.
+- **A road keeps any number of friends, with one trip each.** They're known by their exact names, so "ann" isn't "Ann". They're listed in order of name, without regard to case or accents.
+  - The first trip stands, and if a later link differs, the page says so until your next move. It says that even if they differ only on the road ahead, but never where.
+  - A link with your own trip and the name that you last sent a challenge under adds nobody.
+  - Once a friend's trip is saved, the address becomes the road's plain one.
+- **Friends' trips are saved as safely as yours.** Full storage raises the same warning, and the next move saves them. If two tabs took different trips for one friend, the one that was saved stands. An open tab remembers them as it does yours. A failure to save your name gets no warning.
+- **Damage to a friend's trip costs no other trip,** and damage to yours costs no friend's. The page says how many were damaged until your next move, and copies each to "logbook.unread". The friend's link brings the trip back.
+- **The rear-view mirror shows Prudence and then each friend,** as they were when they'd left the exit that you last left. It gives what they did there, their photos left, and their stars at attractions where you stopped too. Their other photos are counted as unseen. It has room of its own above the road, and scrolls if there are too many drivers to fit. A car's color goes by its place in the list. The dashboard's clues take nothing from it.
+- **The album has each friend between Prudence and the Trucker,** with photos, a total, a row in the chart and a column in the table. Each gets a line under the headline. The headline and the postcard leave friends out.
+- **The front page gives your record** against Prudence, and against each friend over the roads that you share. Only trips that you've finished count, each once, and anyone with nothing counted is left out. Equal scores are a tie, even for a perfect album.
 
 ## Choices that the brief left open
 
