@@ -18,7 +18,7 @@
 //   37    twine       Colonel        16     10     10
 //   39    cone        Dot             5      1      4
 import json
-import test_tabs { BrowserTab, open_blank_tab, wait }
+import test_tabs { BrowserTab, css, open_blank_tab, wait }
 import ./rules/trip { Move }
 
 // Without motion, the car gets everywhere in a second, and few frames are painted.
@@ -80,4 +80,10 @@ pub fn reopen_road(number: Int, plan: Str) -> BrowserTab {
   tab.visit("/?road={number}")
   wait(1s)
   tab
+}
+
+// A line for each driver in the mirror.
+pub fn mirror_of(tab: BrowserTab) -> List<Text> {
+  (deeds, tallies) = (tab.texts(css(".mirror .who")), tab.texts(css(".mirror .tally")))
+  List.filled_by(deeds.size, place => "{deeds[place]}: {tallies[place]}")
 }

@@ -1,4 +1,6 @@
 // The sentences that the page builds from a trip.
+import ./rules/glimpse { Glimpse }
+import ./rules/outcome { Outcome }
 import ./rules/outlook { Outlook, StarRange }
 import ./rules/reading { Loss }
 import ./rules/results { Results }
@@ -81,6 +83,20 @@ pub fn why_it_ended(trip: Trip) -> Str {
   if trip.film == 0 { return "That was the last of the film." }
   if trip.stops_left() == 0 { return "That was the last stop that you had gas for." }
   "That was the last exit."
+}
+
+// This follows a driver's name, and says what they did at the exit that the player last left.
+pub table deed(outcome: Outcome?) -> Str {
+  none                => " is setting out"
+  some(:photographed) => " took a photo"
+  some(:stopped)      => " stopped"
+  some(:passed)       => " drove past"
+  some(:unreached)    => "'s trip is over"
+}
+
+pub fn stars_so_far(seen: Glimpse) -> Text {
+  if seen.unseen == 0 { return stars_text(seen.stars) }
+  "{stars_text(seen.stars)} + {seen.unseen} unseen"
 }
 
 pub fn headline(results: Results) -> Text {

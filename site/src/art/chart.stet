@@ -1,6 +1,7 @@
 // The whole road as a chart: a bar for each attraction, and under it what each driver did.
 import browser
-import ../rules/hindsight { Outcome, Recap }
+import ../rules/hindsight { Recap }
+import ../rules/outcome { Outcome }
 import ./drawing { Pen, box, cream, disc, ink, placed, sign_font, stroke, write }
 import ./sculpture { draw_sculpture }
 

@@ -1,16 +1,10 @@
 // What was really at each exit, and what each driver did there.
 import ./cards { Kind, Owner }
+import ./outcome { Outcome, describes, outcome_at }
 import ./results { Results }
 import ./rival
 import ./road { Exit, all_exits, exit_count, mile_of }
-import ./trip { Trip, exposures }
-
-pub table Outcome | label: Str {
-  photographed    | "Photo"
-  stopped         | "Stopped"
-  passed          | "Passed"
-  unreached       | "Trip over"
-}
+import ./trip { exposures }
 
 pub data Recap {
   mile: Int,
@@ -44,9 +38,9 @@ pub fn recaps(results: Results) -> List<Recap> {
       owner: sighting.owner,
       boast: sighting.boast,
       stars: results.road.stars(exit),
-      yours: outcome(results.yours, exit),
-      rivals: outcome(results.rivals, exit),
-      truckers: outcome(results.truckers, exit),
+      yours: outcome_at(results.yours, exit),
+      rivals: outcome_at(results.rivals, exit),
+      truckers: outcome_at(results.truckers, exit),
       standard: if film > 0 { rival.standard(exit_count - exit, film) } else { none },
     }
   })
@@ -63,22 +57,4 @@ spec fn tells_the_truth(recap: Recap, results: Results, exit: Exit) -> Bool {
     and describes(recap.rivals, results.rivals, exit)
     and describes(recap.truckers, results.truckers, exit)
     and recap.standard == rival.standard_at(results.rivals, exit)
-}
-
-spec fn describes(shown: Outcome, trip: Trip, exit: Exit) -> Bool {
-  (shown == :photographed) == trip.album.has(exit)
-    and (shown == :stopped) == (trip.stops.has(exit) and not trip.album.has(exit))
-    and (shown == :passed) == (exit < trip.exit and not trip.stops.has(exit))
-}
-
-fn outcome(trip: Trip, exit: Exit) -> Outcome {
-  if trip.album.has(exit) {
-    :photographed
-  } else if trip.stops.has(exit) {
-    :stopped
-  } else if exit < trip.exit {
-    :passed
-  } else {
-    :unreached
-  }
 }

@@ -1,4 +1,4 @@
-.drive { display: grid; grid-template-rows: minmax(15rem, 1fr) auto }
+.drive { display: grid; grid-template: auto minmax(14rem, 1fr) auto / minmax(0, 1fr) }
 .stage { position: relative; overflow: hidden }
 
 .dashboard {
@@ -81,8 +81,15 @@
 
 /* A phone on its side has the dashboard beside the road. */
 @media (max-height: 520px) and (min-width: 600px) {
-  .drive { grid-template: 1fr / 1fr 23rem }
-  .dashboard { gap: 0.3rem; padding: 0.4rem; border-top: 0; border-left: 6px solid #1f9a98 }
+  .drive { grid-template: auto 1fr / minmax(0, 1fr) 23rem }
+
+  .dashboard {
+    grid-area: 1 / 2 / span 2;
+    gap: 0.3rem;
+    padding: 0.4rem;
+    border-top: 0;
+    border-left: 6px solid #1f9a98;
+  }
 }
 
 @media (prefers-reduced-motion: reduce) { .flash { animation: none } }

@@ -10,6 +10,7 @@ import ../words
 import ./exit_card { Choices, Clues, Verdict }
 import ./help { Help, commands }
 import ./instruments { FilmStrip, GasGauge, Notebook, Odometer }
+import ./mirror { Mirror }
 import ./motion { car_following }
 import ./windshield { Windshield }
 
@@ -64,6 +65,7 @@ pub view Drive(road: Road, trip: Trip, on.move: Move, on.finish) {
   <main class="drive" on.keydown={press(event)}>
     <h1 class="sr-only">"Six Photos Left"</h1>
     if @shows_help { <Help on.close={@shows_help = false}/> }
+    <Mirror road={road} yours={trip}/>
     <Stage road={road} trip={trip} car={@car} on.help={@shows_help = true}/>
     <div class="dashboard">
       <section class="exit-card" aria-label="This exit">

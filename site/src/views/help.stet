@@ -42,6 +42,12 @@ pub view Help(on.close) {
         "fewer every ten miles, but will take anything rather than waste an exposure."
       </p>
       <p>
+        <strong>"The mirror. "</strong>
+        "Prudence and any friends who have challenged you follow your car, so it tells only of "
+        "exits that you've left behind: what each did at the last one, and their photos left. "
+        "Their stars count only where you stopped too, and their other photos are unseen."
+      </p>
+      <p>
         <strong>"The Old Trucker. "</strong>
         "He knows the whole road, and always brings home the best album that there is. "
         "You can match his score, but never beat it."
