@@ -1,3 +1,4 @@
+import ./friends
 import ./rules/results { Results }
 import ./rules/road { RoadNumber, deal }
 import ./rules/trip { Move, replay }
@@ -9,7 +10,7 @@ import ./views/front_page { FrontPage }
 import ./views/notices { Notices }
 
 // Nothing else writes to the browser's storage, so no screen can reach around the logbook.
-claim never uses Storage.set except [travels.save, sound.toggle]
+claim never uses Storage.set except [travels.save, friends.remember_name, sound.toggle]
 
 view Page() {
   <Notices/>

@@ -19,7 +19,15 @@
 //   39    cone        Dot             5      1      4
 import json
 import test_tabs { BrowserTab, css, open_blank_tab, wait }
+import ./rules/challenge { challenge_by }
+import ./rules/link { address_of }
+import ./rules/road { RoadNumber }
 import ./rules/trip { Move }
+
+// Three trips on road 66, for 50, 40 and 48 stars. They're written as for `play`.
+pub const ann = "s-PPPP---P---P"
+pub const bo = "PPPPPP"
+pub const cy = "---Ps-P-PP---PP"
 
 // Without motion, the car gets everywhere in a second, and few frames are painted.
 pub fn open_still(address: Str) -> BrowserTab {
@@ -86,4 +94,17 @@ pub fn reopen_road(number: Int, plan: Str) -> BrowserTab {
 pub fn mirror_of(tab: BrowserTab) -> List<Text> {
   (deeds, tallies) = (tab.texts(css(".mirror .who")), tab.texts(css(".mirror .tally")))
   List.filled_by(deeds.size, place => "{deeds[place]}: {tallies[place]}")
+}
+
+pub fn link_from(name: Str, plan: Str, road: RoadNumber = 66) -> Text {
+  address_of(challenge_by(name, plan, road: road))
+}
+
+// Returns the address in the link that's copied.
+pub fn send_challenge(tab: BrowserTab, name: Str) -> Text {
+  tab.click("Challenge a friend")
+  tab.type("Your name", name)
+  tab.click("Copy the link")
+  message = tab.copied() else panic("nothing was copied")
+  "/{message.cut_last('/').1 else panic("it has no link")}"
 }

@@ -1,4 +1,5 @@
 // The sentences that the page builds from a trip.
+import ./rules/challenge { Name, longest_name }
 import ./rules/glimpse { Glimpse }
 import ./rules/outcome { Outcome }
 import ./rules/outlook { Outlook, StarRange }
@@ -127,6 +128,13 @@ pub fn afterword(results: Results) -> Text {
   }
 
   "Even the Old Trucker, who knows the whole road, did no better."
+}
+
+// The spaces at its ends have been dropped.
+pub fn name_problem(name: Str) -> Text? {
+  if Name.of(name) is not none { return none }
+  if name.is_empty() { return "Type a name, so that your friend knows who it's from." }
+  "That name is too long. It can have up to {longest_name} characters."
 }
 
 pub fn loss_text(loss: Loss) -> Text? {

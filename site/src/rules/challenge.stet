@@ -1,5 +1,4 @@
 // A challenge is somebody's finished trip. It has no score, since that's worked out from the road.
-import json { Json }
 import unicode
 import ./outcome { Outcome, describes, outcomes_of, retrace }
 import ./road { RoadNumber, deal, exit_count }
@@ -10,10 +9,12 @@ pub const longest_name = 12
 pub type Name = Text
   where unicode.trim(it) == it and 1 <= unicode.grapheme_count(it) <= longest_name
 
-pub data Challenge { road: RoadNumber, name: Name, outcomes: List<Outcome> }
-  where is_finished_trip(road, outcomes)
-
-pub Challenge is Json { is_saved = true }
+pub type Challenge {
+  pub readonly road: RoadNumber,
+  pub readonly name: Name,
+  pub readonly outcomes: List<Outcome>,
+}
+  claim is_finished_trip(@road, @outcomes)
 
 fn is_finished_trip(number: RoadNumber, outcomes: [Outcome]) -> Bool {
   trip = retrace(deal(number), outcomes)

@@ -1,8 +1,6 @@
-import ../driver { moves_of }
+import ../driver { ann, moves_of }
 import ./road { deal }
 import ./trip { Move, replay }
-
-const ann = "s-PPPP---P---P"
 
 fn on_road_66(theirs: Str, yours: [Move]) -> Glimpse {
   glimpse_of(replay(deal(66), moves_of(theirs)), replay(deal(66), yours))

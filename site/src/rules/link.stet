@@ -13,6 +13,9 @@ const letters = "bcdfghjkmnpqrstv"
 // Each exit has two bits, which are its outcome's place in this list.
 const by_bits: List<Outcome> = [:unreached, :passed, :stopped, :photographed]
 
+// The road comes first, so that a link that's cut short still opens it.
+pub fn address_of(challenge: Challenge) -> Text { "/?road={challenge.road}&c={code_of(challenge)}" }
+
 pub fn code_of(challenge: Challenge) -> Text {
   spell(challenge.road, challenge.name, challenge.outcomes)
 }

@@ -1,8 +1,7 @@
 import unicode
+import ../driver { ann }
 import ./challenge { challenge_by, challenge_from, finished_trip }
 import ./trip { Move }
-
-const ann = "s-PPPP---P---P"
 
 test "a code never changes, since links that have been sent rely on that" {
   expect code_of(challenge_by("Ann", ann)) == "dbqsvkmfdstbpmkhgcjtjt"

@@ -1,6 +1,6 @@
-import test_tabs { BrowserTab, TestColor, becomes_true, css, open_tab }
+import test_tabs { BrowserTab, TestColor, becomes_true, css, open_tab, role }
 import ../art/drawing { scatter }
-import ../driver { reopen_road_66 }
+import ../driver { ann, link_from, reopen_road_66, send_challenge }
 import ./picture { Picture, read_png }
 
 with test_tabs
@@ -71,12 +71,42 @@ test "an exposure that wasn't used is a blank on the postcard" {
     == [false, true, true, true, true, true]
 }
 
-test "a challenge has the score and a link, which starts a friend at the top of the same road" {
-  tab = reopen_road_66("PPPPPP")
+test "a challenge needs a name of 1 to 12 characters, and says what's wrong with any other" {
+  tab = reopen_road_66(ann)
   tab.click("Challenge a friend")
-  expect tab.is_visible("Copied. Your friend will get the same road.")
+  for (typed, problem) in [
+    ("   ", "Type a name, so that your friend knows who it's from."),
+    ("Bartholomewww", "That name is too long. It can have up to 12 characters."),
+  ] {
+    tab.type("Your name", typed)
+    tab.click("Copy the link")
+    expect tab.texts(role(:alert)) == [problem] and tab.copied() is none
+  }
+
+  tab.type("Your name", " Bartholomeww ")
+  tab.press_in("Your name", "enter")
+  expect tab.copied()?.starts_with("Bartholomeww challenges you") == true
+}
+
+test "a challenge has a name and a link but no score, and the name is remembered" {
+  tab = reopen_road_66(ann)
+  expect send_challenge(tab, " Ann ") == link_from("Ann", ann)
+  expect tab.is_visible("Copied. Your friend will race you down the same road.")
   challenge = tab.copied() else panic("nothing was copied")
-  expect challenge.starts_with("I scored 40 in Six Photos Left. Drive the same road: http")
-  expect challenge.ends_with("/?road=66")
+  expect challenge.cut_text("http").0
+    == "Ann challenges you in Six Photos Left. Drive the same road: "
+  expect challenge.ends_with("/?road=66&c=dbqsvkmfdstbpmkhgcjtjt")
+  tab.reload()
+  tab.click("Challenge a friend")
+  expect tab.value("Your name") == "Ann"
+}
+
+test "a link with only a road starts a friend at the top of it" {
   expect open_tab("/?road=66", browser: "friend").is_visible("You've been sent down road 66.")
+}
+
+test "a challenge can be sent with storage full" {
+  tab = reopen_road_66(ann)
+  tab.set_storage_full(true)
+  expect send_challenge(tab, "Ann") == link_from("Ann", ann) and tab.count(role(:alert)) == 0
 }
