@@ -16,6 +16,9 @@
 
 h1, h2, h3 { font-family: var(--font-heading) }
 
+/* A friend's name is shown as it was typed. */
+bdi { white-space: pre-wrap }
+
 /* A screen fills what the notices leave of the window. */
 body {
   display: flex;

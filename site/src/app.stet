@@ -10,7 +10,7 @@ import ./views/front_page { FrontPage }
 import ./views/notices { Notices }
 
 // Nothing else writes to the browser's storage, so no screen can reach around the logbook.
-claim never uses Storage.set except [travels.save, friends.remember_name, sound.toggle]
+claim never uses Storage.set except [travels.save, friends.add_entry, friends.remember_name, sound.toggle]
 
 view Page() {
   <Notices/>
@@ -34,6 +34,7 @@ view Journey(number: RoadNumber, moves: List<Move>) {
     <Drive
       road={@dealt}
       trip={@so_far}
+      friends={friends.on_this_road}
       on.move={travels.record(number, value)}
       on.finish={@is_home = true}
     />

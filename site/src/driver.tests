@@ -30,8 +30,8 @@ pub const bo = "PPPPPP"
 pub const cy = "---Ps-P-PP---PP"
 
 // Without motion, the car gets everywhere in a second, and few frames are painted.
-pub fn open_still(address: Str) -> BrowserTab {
-  tab = open_blank_tab()
+pub fn open_still(address: Str, browser: Str = "tab") -> BrowserTab {
+  tab = open_blank_tab(browser: browser)
   tab.set_reduced_motion(true)
   tab.set_frame_rate(4)
   tab.visit(address)
@@ -82,8 +82,8 @@ pub fn logbook_of(trips: [(Int, Text)]) -> Text {
 pub fn reopen_road_66(plan: Str) -> BrowserTab { reopen_road(66, plan) }
 
 // Opens a road as if this plan had been driven on an earlier visit.
-pub fn reopen_road(number: Int, plan: Str) -> BrowserTab {
-  tab = open_still("/")
+pub fn reopen_road(number: Int, plan: Str, browser: Str = "tab") -> BrowserTab {
+  tab = open_still("/", browser: browser)
   tab.store(:unsent, "logbook", logbook_of([(number, plan)]))
   tab.visit("/?road={number}")
   wait(1s)
@@ -108,3 +108,10 @@ pub fn send_challenge(tab: BrowserTab, name: Str) -> Text {
   message = tab.copied() else panic("nothing was copied")
   "/{message.cut_last('/').1 else panic("it has no link")}"
 }
+
+pub fn open_link(tab: BrowserTab, address: Str) {
+  tab.visit(address)
+  wait(2s)
+}
+
+pub fn followers(tab: BrowserTab) -> List<Text> { tab.texts(css(".mirror bdi")) }

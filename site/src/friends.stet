@@ -1,6 +1,12 @@
-// The challenges that the player sends and takes up.
+// The challenges that the player sends and takes up, and the friends' trips that come of them.
+import router
 import storage
-import ./rules/challenge { Name }
+import ./rules/challenge { Challenge, Name, challenge_from }
+import ./rules/entries { key_of, key_prefix, read_entries, text_of }
+import ./rules/link { read_code }
+import ./rules/road { RoadNumber }
+import ./rules/roster { Roster }
+import ./travels
 
 // Stet's notice of a failed save would cover the choices, and this isn't worth a warning.
 live naming = storage.slot("name", "", area: :unsent, shows_notice: false)
@@ -8,4 +14,93 @@ live naming = storage.slot("name", "", area: :unsent, shows_notice: false)
 // The name that the player last sent a challenge under.
 pub live own_name = Name.of(@naming.value)
 
+// These are the entries that the roster was last given, so that a move needn't read them again.
+var last_seen = stored_entries()
+var roster = Roster(read_entries(@last_seen))
+
+live other_tabs = storage.watch(key_prefix, on.outside_change: catch_up())
+
+pub live on_this_road = if travels.road_number is some(number) {
+  @roster.on_road(number)
+} else {
+  []
+}
+
+pub live has_unsaved_trips = not @roster.unsaved().is_empty()
+
+live code = router.query("c")
+
+// The challenge that's in the address.
+pub live challenge = if travels.road_number is some(number) and @code is some(code) {
+  read_code(number, code)
+} else {
+  none
+}
+
+pub live is_unreadable = @code is not none and @challenge is none
+
+pub live is_overruled =
+  @challenge is some(later) and later != own_challenge(later.road) and @roster.overrules(later)
+
+task take_up_on_begun_road {
+  restart on @challenge
+  run while @challenge is some(friend) and travels.book.roads.has(friend.road)
+
+  take_up(@challenge else return)
+}
+
 pub fn remember_name(name: Name) { @naming.set(name) }
+
+// The player has set out on this road, or made a move on it.
+pub fn follow(number: RoadNumber) {
+  if @challenge is some(friend) and friend.road == number { take_up(friend) }
+  save()
+  if travels.road_number == number { drop_link(number) }
+}
+
+fn take_up(friend: Challenge) {
+  catch_up()
+  if @roster.join(friend, own_challenge(friend.road)) { save() }
+  if not @is_overruled { drop_link(friend.road) }
+}
+
+fn own_challenge(number: RoadNumber) -> Challenge? {
+  challenge_from(number, try @own_name, try travels.book.trip_on(number))
+}
+
+// A link stays in the address until its trip is saved, so that a reload brings the friend back.
+fn drop_link(number: RoadNumber) {
+  if @code is not none and not @has_unsaved_trips { router.replace("/?road={number}") }
+}
+
+fn stored_entries() -> List<(Text, Text)> {
+  keys = Storage.keys(:unsent).filter(key => key.starts_with(key_prefix))
+  keys.filter_map(key => Storage.get(:unsent, key).map(text => (key, text)))
+}
+
+fn catch_up() {
+  stored = stored_entries()
+  if stored == @last_seen { return }
+  @roster.catch_up(read_entries(stored))
+  @last_seen = stored
+}
+
+// It looks again first, since a tab that was frozen hasn't heard what the others have saved.
+fn save() {
+  catch_up()
+  if not @has_unsaved_trips { return }
+  for friend in @roster.unsaved() { add_entry(friend) }
+
+  catch_up()
+}
+
+fn add_entry(friend: Challenge) {
+  // It fills only this friend's own key, and only while that's empty.
+  claim before Storage.set_if_unchanged(area, key, replaced, written) {
+    area == :unsent and key == key_of(friend) and replaced is none and written == text_of(friend)
+  }
+
+  claim never uses Storage.set except [Storage.set_if_unchanged]
+
+  _ = Storage.set_if_unchanged(:unsent, key_of(friend), none, text_of(friend))
+}

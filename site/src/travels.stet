@@ -2,6 +2,7 @@
 import json
 import router
 import storage
+import ./friends
 import ./rules/journal { Journal }
 import ./rules/logbook { Logbook }
 import ./rules/new_road { pick_road }
@@ -30,6 +31,7 @@ pub live road_number = RoadNumber.of(@road_asked_for?.to_int() else 0)
 pub fn set_out(number: RoadNumber) {
   @journal.begin(number)
   save()
+  friends.follow(number)
   if @road_number != number { router.push("/?road={number}") }
 }
 
@@ -41,6 +43,7 @@ pub fn set_out_on_new_road() {
 pub fn record(number: RoadNumber, move: Move) {
   @journal.record(number, move)
   save()
+  friends.follow(number)
 }
 
 fn stored_text() -> Text? { Storage.get(:unsent, logbook_key) }

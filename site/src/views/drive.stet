@@ -3,6 +3,7 @@ import icons { Icon }
 import widgets/shortcuts
 import ../art/scene { Scene }
 import ../art/site { sites_near }
+import ../rules/challenge { Challenge }
 import ../rules/road { Exit, Road, mile_of }
 import ../rules/trip { Move, Trip }
 import ../sound
@@ -17,7 +18,7 @@ import ./windshield { Windshield }
 // The clues can be read from this far before the exit.
 const reading_distance = 110.0
 
-pub view Drive(road: Road, trip: Trip, on.move: Move, on.finish) {
+pub view Drive(road: Road, trip: Trip, friends: List<Challenge>, on.move: Move, on.finish) {
   var shows_help = false
   var listener = shortcuts.Listener()
 
@@ -65,7 +66,7 @@ pub view Drive(road: Road, trip: Trip, on.move: Move, on.finish) {
   <main class="drive" on.keydown={press(event)}>
     <h1 class="sr-only">"Six Photos Left"</h1>
     if @shows_help { <Help on.close={@shows_help = false}/> }
-    <Mirror road={road} yours={trip}/>
+    <Mirror road={road} yours={trip} friends={friends}/>
     <Stage road={road} trip={trip} car={@car} on.help={@shows_help = true}/>
     <div class="dashboard">
       <section class="exit-card" aria-label="This exit">

@@ -43,6 +43,7 @@ hgroup p { color: var(--ink); font: italic 1.2rem/1.35 var(--font-heading) }
 .start { display: grid; gap: 0.4rem; text-align: center }
 .start button { min-height: 3.3rem; font-size: 1.25rem; font-weight: 700 }
 .start p { margin: 0; color: var(--faded-ink) }
+.start .challenger { color: var(--ink); font: 700 1.1rem var(--font-heading) }
 
 nav { display: grid }
 h2 { margin: 0 0 0.3rem; font-size: 1rem }

@@ -2,6 +2,7 @@
 import ../art/route
 import ../art/scene { Scene }
 import ../art/site { Site }
+import ../friends
 import ../rules/rival
 import ../rules/road { RoadNumber, Sighting, deal }
 import ../rules/trip { exposures, most_stops }
@@ -60,15 +61,19 @@ view HowToPlay() {
 }
 
 view Start() {
-  // On a phone, taking the focus would scroll the news of a lost trip off the screen.
-  live takes_focus = travels.loss == :nothing
+  // On a phone, taking the focus would scroll the news of a trip or a link off the screen.
+  live takes_focus =
+    travels.loss == :nothing and not friends.is_unreadable and not friends.is_overruled
 
   <div class="start">
     if travels.road_number is some(number) {
+      if friends.challenge is some(friend) {
+        <p class="challenger"><bdi>{friend.name}</bdi> " has challenged you on road {number}."</p>
+      }
       <button class="primary" autofocus={@takes_focus} on.click={travels.set_out(number)}>
         "Hit the road"
       </button>
-      <p>"You've been sent down road {number}."</p>
+      if friends.challenge is none { <p>"You've been sent down road {number}."</p> }
     } else if travels.has_driven_every_road {
       <p>"You've set out on every road there is."</p>
     } else {

@@ -7,7 +7,7 @@ ul {
   justify-content: center;
   gap: 0.2rem 0.3rem;
   width: fit-content;
-  max-height: 5.2rem;
+  max-height: min(7.2rem, 24dvh);
   margin: 0 auto;
   padding: 0.15rem 0.5rem;
   overflow-y: auto;
@@ -30,14 +30,14 @@ li {
 
 svg { grid-row: span 2; align-self: center; width: 2.1rem; height: 1.5rem }
 .who { overflow: hidden; overflow-wrap: anywhere }
-bdi { font-weight: 700; white-space: pre-wrap }
+bdi { font-weight: 700 }
 
-/* On a phone each driver gets one line. */
-@container (max-width: 32rem) {
+/* Where three don't fit side by side, each driver gets one line, or two for a long name. */
+@container (max-width: 47rem) {
   ul {
     gap: 0;
-    width: auto;
-    max-height: 6.5rem;
+    width: min(30rem, 100%);
+    max-height: min(9.6rem, 24dvh);
     padding-inline: 0.3rem;
     border-radius: 0.7rem;
     font-size: clamp(0.62rem, 3.2cqw, 0.8rem);

@@ -1,16 +1,21 @@
 // The rear-view mirror, which has the other drivers as they were at the exit that you last left.
+import ../rules/challenge { Challenge }
 import ../rules/glimpse { Glimpse, glimpse_of }
 import ../rules/rival
 import ../rules/road { Road }
 import ../rules/trip { Trip }
 import ../words
 
-pub view Mirror(road: Road, yours: Trip) {
+pub view Mirror(road: Road, yours: Trip, friends: List<Challenge>) {
   live rivals = rival.drive(road)
+  live trips = friends.map(friend => (friend.name, friend.trip()))
 
   <section class="mirror" aria-label="Rear-view mirror">
     <ul>
       <Follower name="Prudence" place={0} seen={glimpse_of(@rivals, yours)}/>
+      for place, (name, theirs) in @trips key name {
+        <Follower name={name} place={place + 1} seen={glimpse_of(theirs, yours)}/>
+      }
     </ul>
   </section>
 }

@@ -1,5 +1,7 @@
-import test_tabs { css }
-import ../driver { choose, mirror_of, play, reopen_road_66, start_road_66 }
+import test_tabs { BrowserTab, css, wait }
+import ../driver { ann, choose, mirror_of, play, reopen_road, reopen_road_66, start_road_66 }
+import ../rules/challenge { challenge_by }
+import ../rules/entries { entry_of }
 
 with test_tabs
 
@@ -26,4 +28,55 @@ test "the rules explain the mirror" {
   tab = reopen_road_66("-")
   tab.click("Rules")
   expect tab.has_text(css("dialog"), "it tells only of exits that you've left behind")
+}
+
+fn with_friends(plan: Str, names: [Text]) -> BrowserTab {
+  tab = reopen_road_66(plan)
+  for name in names {
+    (key, text) = entry_of(challenge_by(name, ann))
+    tab.store(:unsent, key, text)
+  }
+
+  wait(1s)
+  tab
+}
+
+const four: List<Text> = ["Ann", "Bartholomeww", "WWWWWWWWWWWW", "Zoë & <b>"]
+
+test "each driver has a car of their own color" {
+  tab = with_friends("-", four)
+  paints = List.filled_by(
+    5,
+    i => tab.attribute(css(".mirror li:nth-child({i + 1}) .paint"), "fill") else "",
+  )
+  expect Set.of(paints).size == 5 and paints.all(it => it.starts_with("hsl("))
+}
+
+test "the clues take nothing from the mirror" {
+  alone = reopen_road(66, "-", browser: "alone")
+  expect with_friends("-", four).texts(css(".clue, .notebook li"))
+    == alone.texts(css(".clue, .notebook li"))
+}
+
+test "with any number of friends, the mirror covers nothing, and the choices show without scrolling" {
+  set_time_limit(3m)
+  names = each(four, List.filled_by(40, i => "Friend {i}"))
+  tab = with_friends("---Ps", names)
+  tab.set_storage_full(true)
+  play(tab, "-")
+  for (width, height) in [(340, 640), (390, 800), (600, 700), (844, 390), (920, 640), (1280, 720)] {
+    tab.resize(width, height)
+    mirror = tab.bounding_box(css(".mirror"))
+    (stage, dashboard) = (tab.bounding_box(css(".stage")), tab.bounding_box(css(".dashboard")))
+    (clues, choices) = (tab.bounding_box(css(".clues")), tab.bounding_box(css(".choices")))
+    expect not mirror.overlaps(stage) and not mirror.overlaps(dashboard)
+    expect clues.y >= 0.0 and choices.y + choices.height <= F64(height)
+    expect not tab.overflows_horizontally(css("html, .mirror ul, .mirror li"))
+
+    // Four friends are all in view, whatever their names.
+    if names.size == 4 {
+      last = tab.bounding_box(css(".mirror li:last-child"))
+      expect last.y + last.height <= mirror.y + mirror.height - 4.0
+    }
+  }
 }
