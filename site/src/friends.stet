@@ -2,7 +2,7 @@
 import router
 import storage
 import ./rules/challenge { Challenge, Name, challenge_from }
-import ./rules/entries { key_of, key_prefix, read_entries, text_of }
+import ./rules/entries { key_of, key_prefix, read_entries, read_entry, text_of }
 import ./rules/link { read_code }
 import ./rules/road { RoadNumber }
 import ./rules/roster { Roster }
@@ -18,6 +18,9 @@ pub live own_name = Name.of(@naming.value)
 var last_seen = stored_entries()
 var roster = Roster(read_entries(@last_seen))
 
+// Taking up a link saves at once, which would clear the news of any damage before it was seen.
+var damage_before_link = 0
+
 live other_tabs = storage.watch(key_prefix, on.outside_change: catch_up())
 
 pub live on_this_road = if travels.road_number is some(number) {
@@ -27,6 +30,7 @@ pub live on_this_road = if travels.road_number is some(number) {
 }
 
 pub live has_unsaved_trips = not @roster.unsaved().is_empty()
+pub live damaged_trips = max(@roster.saved.damaged.size, @damage_before_link)
 
 live code = router.query("c")
 
@@ -55,12 +59,23 @@ pub fn remember_name(name: Name) { @naming.set(name) }
 pub fn follow(number: RoadNumber) {
   if @challenge is some(friend) and friend.road == number { take_up(friend) }
   save()
+  @damage_before_link = 0
   if travels.road_number == number { drop_link(number) }
+}
+
+// Drops whatever the browser no longer has.
+pub fn start_afresh() {
+  @last_seen = stored_entries()
+  @roster = Roster(read_entries(@last_seen))
 }
 
 fn take_up(friend: Challenge) {
   catch_up()
-  if @roster.join(friend, own_challenge(friend.road)) { save() }
+  if @roster.join(friend, own_challenge(friend.road)) {
+    @damage_before_link = @damaged_trips
+    save()
+  }
+
   if not @is_overruled { drop_link(friend.road) }
 }
 
@@ -81,6 +96,9 @@ fn stored_entries() -> List<(Text, Text)> {
 fn catch_up() {
   stored = stored_entries()
   if stored == @last_seen { return }
+
+  // Storage may be cleared a key at a time, beginning with the logbook.
+  if travels.book.roads.is_empty() { return start_afresh() }
   @roster.catch_up(read_entries(stored))
   @last_seen = stored
 }
@@ -88,7 +106,9 @@ fn catch_up() {
 // It looks again first, since a tab that was frozen hasn't heard what the others have saved.
 fn save() {
   catch_up()
-  if not @has_unsaved_trips { return }
+  if not @has_unsaved_trips and @roster.saved.damaged.is_empty() { return }
+  for key in @roster.saved.damaged { remove_if_damaged(key) }
+
   for friend in @roster.unsaved() { add_entry(friend) }
 
   catch_up()
@@ -104,3 +124,20 @@ fn add_entry(friend: Challenge) {
 
   _ = Storage.set_if_unchanged(:unsent, key_of(friend), none, text_of(friend))
 }
+
+fn remove_if_damaged(key: Str) {
+  // An entry is removed only if it can't be read, and a copy of it has been kept.
+  claim before remove_entry(removed) {
+    removed == key
+      and last Storage.get(:unsent, key) returned some(text)
+      and read_entry(key, text) is none
+      and last travels.set_aside(text) returned true
+  }
+
+  claim never uses Storage.set except [travels.set_aside, remove_entry]
+
+  text = Storage.get(:unsent, key) else return
+  if read_entry(key, text) is none and travels.set_aside(text) { remove_entry(key) }
+}
+
+fn remove_entry(key: Str) { _ = Storage.set(:unsent, key, none) }

@@ -56,6 +56,7 @@ fn catch_up(text: Text?) {
   // Whoever clears the browser's storage means the trips to go.
   if text is none and inherited is none and not @journal.saved.book.roads.is_empty() {
     @journal = Journal(read(none, none))
+    friends.start_afresh()
   }
 
   on_screen = @road_number
@@ -89,7 +90,7 @@ fn save() {
 }
 
 // Keeps a copy beside any earlier ones, or returns false if there's no room for it.
-fn set_aside(damaged: Str) -> Bool {
+pub fn set_aside(damaged: Str) -> Bool {
   claim before Storage.set(_, key, _) { key != logbook_key }
   claim never uses Storage.set except [Storage.set]
 

@@ -146,3 +146,11 @@ pub fn loss_text(loss: Loss) -> Text? {
     :everything => "Your earlier trips couldn't be read, because the logbook was damaged."
   }
 }
+
+pub fn damage_text(friends_trips: Int) -> Text? {
+  match friends_trips {
+    0 => none
+    1 => "A friend's trip couldn't be read, because its saved entry was damaged."
+    else => "{friends_trips.with_commas()} friends' trips couldn't be read, because their saved entries were damaged."
+  }
+}

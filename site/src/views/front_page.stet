@@ -63,7 +63,7 @@ view HowToPlay() {
 view Start() {
   // On a phone, taking the focus would scroll the news of a trip or a link off the screen.
   live takes_focus =
-    travels.loss == :nothing and not friends.is_unreadable and not friends.is_overruled
+    travels.loss == :nothing and friends.damaged_trips == 0 and not friends.is_unreadable and not friends.is_overruled
 
   <div class="start">
     if travels.road_number is some(number) {

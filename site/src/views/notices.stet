@@ -6,6 +6,7 @@ import ../words
 
 pub view Notices() {
   if words.loss_text(travels.loss) is some(text) { <p role="alert">{text}</p> }
+  if words.damage_text(friends.damaged_trips) is some(text) { <p role="alert">{text}</p> }
   if friends.is_unreadable {
     <p role="alert">"That challenge couldn't be read. Ask your friend to send the whole link."</p>
   }
