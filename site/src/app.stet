@@ -29,7 +29,7 @@ view Journey(number: RoadNumber, moves: List<Move>) {
   var is_home = @so_far.is_over()
 
   if @is_home and @so_far.is_over() {
-    <Album number={number} results={Results(@dealt, moves)}/>
+    <Album number={number} results={Results(@dealt, moves, challenges: friends.on_this_road)}/>
   } else {
     <Drive
       road={@dealt}

@@ -20,6 +20,7 @@
 import json
 import test_tabs { BrowserTab, css, open_blank_tab, wait }
 import ./rules/challenge { challenge_by }
+import ./rules/entries { entry_of }
 import ./rules/link { address_of }
 import ./rules/road { RoadNumber }
 import ./rules/trip { Move }
@@ -115,3 +116,9 @@ pub fn open_link(tab: BrowserTab, address: Str) {
 }
 
 pub fn followers(tab: BrowserTab) -> List<Text> { tab.texts(css(".mirror bdi")) }
+
+// Saves a friend's trip, as another tab would.
+pub fn store_friend(tab: BrowserTab, name: Str, plan: Str, road: RoadNumber = 66) {
+  (key, text) = entry_of(challenge_by(name, plan, road: road))
+  tab.store(:unsent, key, text)
+}

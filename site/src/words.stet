@@ -4,7 +4,7 @@ import ./rules/glimpse { Glimpse }
 import ./rules/outcome { Outcome }
 import ./rules/outlook { Outlook, StarRange }
 import ./rules/reading { Loss }
-import ./rules/results { Results }
+import ./rules/results { Friend, Results }
 import ./rules/road { Exit, Road, Stars, all_exits, mile_of, thickest_haze, worst_habit }
 import ./rules/trip { Trip }
 
@@ -109,6 +109,16 @@ pub fn headline(results: Results) -> Text {
   }
 }
 
+pub fn against(friend: Friend, yours: Trip) -> Text {
+  lead = yours.score() - friend.trip.score()
+  if lead > 0 { return "You beat {friend.name} by {stars_text(lead)}" }
+  if lead == 0 {
+    "A dead heat with {friend.name}"
+  } else {
+    "{friend.name} wins by {stars_text(-lead)}"
+  }
+}
+
 // The one thing about this trip that's most worth remarking on.
 pub fn afterword(results: Results) -> Text {
   if results.yours.film > 0 {
@@ -133,7 +143,10 @@ pub fn afterword(results: Results) -> Text {
 // The spaces at its ends have been dropped.
 pub fn name_problem(name: Str) -> Text? {
   if Name.of(name) is not none { return none }
-  if name.is_empty() { return "Type a name, so that your friend knows who it's from." }
+  if name.is_empty() {
+    return "Type a name, so that your friend knows who it's from."
+  }
+
   "That name is too long. It can have up to {longest_name} characters."
 }
 

@@ -1,4 +1,5 @@
 import ./driver { moves_of }
+import ./rules/challenge { challenge_by }
 import ./rules/road { RoadNumber, deal }
 import ./rules/trip { Move, replay }
 
@@ -79,4 +80,13 @@ test "a warning is given just when a choice would cost a photo" {
 fn warning_after(moves: [Move]) -> Text {
   outlook = replay(deal(66), moves).outlook() else panic("the trip is over")
   warning(outlook).map(it => it.words().list()[..2].join(" ")) else ""
+}
+
+test "a friend's line says who won, and by how much" {
+  lines = ["--P-PPP-PP", "-PP-PPP--P", "PP-PPP---P"].map(plan => {
+    results = Results(deal(66), moves_of("-PP-PPP--P"), challenges: [challenge_by("Bo", plan)])
+    against(results.friends[0], results.yours)
+  })
+
+  expect lines == ["Bo wins by 1 star", "A dead heat with Bo", "You beat Bo by 2 stars"]
 }

@@ -6,17 +6,21 @@ import ./drawing { Pen, box, cream, disc, ink, placed, sign_font, stroke, write 
 import ./sculpture { draw_sculpture }
 
 // These are in CSS pixels. The chart stretches only from side to side.
-pub const height = 372.0
 const label_width = 66.0
 const baseline = 264.0
 const star_height = 13.0
 const row_height = 26.0
 
-pub fn draw(pen: Pen, width: F64, recaps: [Recap]) {
-  pen.clear_rect(0, 0, width, height)
+pub fn height(friend_count: Int) -> F64 { 372.0 + F64(friend_count) * row_height }
+
+// `friends` has their names, in the same order as in each recap.
+pub fn draw(pen: Pen, width: F64, recaps: [Recap], friends: List<Text>) {
+  pen.clear_rect(0, 0, width, height(friends.size))
   column = (width - label_width) / F64(recaps.size)
-  for row, name in ["Exit", "You", "Prudence", "Trucker"] {
-    write(pen, name, ink, "bold 12px {sign_font}", label_width / 2.0 - 3.0, row_middle(row))
+  names: List<Text> = ["Exit", "You", "Prudence"] + friends + ["Trucker"]
+  room = label_width - 6.0
+  for row, name in names {
+    write(pen, name, ink, "bold 12px {sign_font}", room / 2.0, row_middle(row), room: room)
     if row > 0 {
       box(pen, "#33222b22", label_width, row_middle(row) - 1.0, width - label_width, 2)
     }
@@ -59,7 +63,7 @@ fn draw_column(pen: Pen, column: F64, recap: Recap) {
   icon = min(column * 0.9, 48.0)
   top = min(boast, level_of(recap.standard else 0))
   placed(pen, -icon / 2.0, top - icon - 4.0, icon / 200.0, () => draw_sculpture(pen, recap.kind))
-  for row, outcome in [recap.yours, recap.rivals, recap.truckers] {
+  for row, outcome in [recap.yours, recap.rivals] + recap.friends + [recap.truckers] {
     draw_outcome(pen, outcome, row_middle(row + 1), min(column * 0.42, 9.0))
   }
 }

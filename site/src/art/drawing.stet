@@ -75,7 +75,9 @@ pub fn write(pen: Pen, text: Str, color: Str, font: Str, x: F64, y: F64, room: F
 // Gives a canvas one pixel for each of the screen's, and returns a pen that works in CSS pixels.
 pub fn sharp_pen(canvas: HTMLCanvasElement) -> Pen? {
   pen = try canvas.get_context("2d")
-  ratio = min(window.device_pixel_ratio, 2.0)
+
+  // A very tall canvas gets fewer, or its foot would be cut off.
+  ratio = min(min(window.device_pixel_ratio, 2.0), 8192.0 / F64(max(canvas.client_height, 1)))
   width = (F64(canvas.client_width) * ratio).round().to_int_clamped(1, 8192)
   height = (F64(canvas.client_height) * ratio).round().to_int_clamped(1, 8192)
   if canvas.width != width { canvas.width = width }

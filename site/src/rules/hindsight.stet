@@ -15,6 +15,7 @@ pub data Recap {
   yours: Outcome,
   rivals: Outcome,
   truckers: Outcome,
+  friends: List<Outcome>,
 
   // It's none once the rival has run out of film.
   standard: Int?,
@@ -41,6 +42,7 @@ pub fn recaps(results: Results) -> List<Recap> {
       yours: outcome_at(results.yours, exit),
       rivals: outcome_at(results.rivals, exit),
       truckers: outcome_at(results.truckers, exit),
+      friends: results.friends.map(friend => outcome_at(friend.trip, exit)),
       standard: if film > 0 { rival.standard(exit_count - exit, film) } else { none },
     }
   })
@@ -56,5 +58,7 @@ spec fn tells_the_truth(recap: Recap, results: Results, exit: Exit) -> Bool {
     and describes(recap.yours, results.yours, exit)
     and describes(recap.rivals, results.rivals, exit)
     and describes(recap.truckers, results.truckers, exit)
+    and recap.friends.size == results.friends.size
+    and (every place, friend in results.friends { describes(recap.friends[place], friend.trip, exit) })
     and recap.standard == rival.standard_at(results.rivals, exit)
 }

@@ -20,6 +20,20 @@ h1 {
 
 hgroup p { margin: 0.3rem 0 0; color: white; font-size: clamp(0.9rem, 2vw, 1.1rem) }
 
+.races {
+  display: flex;
+  flex-wrap: wrap;
+  justify-content: center;
+  gap: 0.2rem 2.5rem;
+  padding: 0.6rem 1.2rem;
+  background: var(--ink);
+  color: var(--cream);
+  font: 700 clamp(1rem, 2.2vw, 1.25rem) var(--font-heading);
+  text-align: center;
+}
+
+.races p { margin: 0; white-space: pre-wrap }
+
 .pages {
   display: grid;
   grid-template-columns: minmax(0, 1fr);
@@ -31,7 +45,7 @@ hgroup p { margin: 0.3rem 0 0; color: white; font-size: clamp(0.9rem, 2vw, 1.1re
 
 .others {
   display: grid;
-  grid-template-columns: repeat(auto-fit, minmax(min(21rem, 100%), 1fr));
+  grid-template-columns: repeat(auto-fit, minmax(clamp(40%, 21rem, 100%), 1fr));
   gap: 1.2rem 3rem;
 }
 

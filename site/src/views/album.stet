@@ -1,4 +1,4 @@
-// The end of a trip: the player's photos, scored against the other two drivers'.
+// The end of a trip: the player's photos, scored against the other drivers'.
 import icons { Icon }
 import ../art/photo { photos_of }
 import ../art/route
@@ -26,6 +26,11 @@ pub view Album(number: RoadNumber, results: Results) {
         <p>{words.afterword(results)}</p>
       </hgroup>
     </header>
+    if not results.friends.is_empty() {
+      <div class="races">
+        for friend in results.friends { <p>{words.against(friend, results.yours)}</p> }
+      </div>
+    }
     <div class="pages">
       <section class="yours">
         <Total name="Your album" about="Road {number}" trip={results.yours}/>
@@ -36,6 +41,12 @@ pub view Album(number: RoadNumber, results: Results) {
           <Total name="Aunt Prudence" about="Saw only what you could see" trip={results.rivals}/>
           <Thumbnails road={results.road} trip={results.rivals}/>
         </section>
+        for friend in results.friends {
+          <section>
+            <Total name={friend.name} about="Challenged you" trip={friend.trip}/>
+            <Thumbnails road={results.road} trip={friend.trip}/>
+          </section>
+        }
         <section>
           <Total name="The Old Trucker" about="Knew the whole road" trip={results.truckers}/>
           <Thumbnails road={results.road} trip={results.truckers}/>
@@ -56,7 +67,7 @@ pub view Album(number: RoadNumber, results: Results) {
 
 view Total(name: Str, about: Str, trip: Trip) {
   <div class="total">
-    <h2>{name}</h2>
+    <h2><bdi>{name}</bdi></h2>
     <span class="about">{about}</span>
     <strong>{stars_text(trip.score())}</strong>
   </div>

@@ -1,5 +1,8 @@
-import test_tabs { BrowserTab, css, wait }
-import ../driver { choose, play, reopen_road_66, start_road_66 }
+import test_tabs { BrowserTab, css, role, wait }
+import ../driver {
+  ann, bo, choose, cy, link_from, open_link, play, reopen_road, reopen_road_66, send_challenge,
+  start_road_66,
+}
 
 with test_tabs
 
@@ -106,5 +109,45 @@ test "on a phone, a new road starts at the top of the page" {
   tab = reopen_road_66("PPPPPP")
   tab.resize(360, 560)
   choose(tab, "Drive a new road")
-  expect tab.bounding_box(css(".stage")).y == 0.0
+  expect tab.bounding_box(css(".mirror")).y == 0.0
+}
+
+fn totals(tab: BrowserTab) -> Text { tab.texts(css(".total h2, .total strong")).join(", ") }
+
+test "each friend has a line under the headline, and photos and a total beside Prudence's" {
+  set_time_limit(3m)
+  tab = reopen_road_66(cy[..cy.size - 1])
+  for link in [link_from("Bo", bo), link_from("Ann", ann)] { open_link(tab, link) }
+
+  play(tab, "P")
+  wait(2s)
+  expect tab.texts(css("h1, .races p"))
+    == ["You beat Aunt Prudence by 3 stars!", "Ann wins by 2 stars", "You beat Bo by 8 stars"]
+  all = "Your album, 48 stars, Aunt Prudence, 45 stars, Ann, 50 stars, Bo, 40 stars, The Old Trucker, 53 stars"
+  expect totals(tab) == all
+  expect [2, 3].map(it => tab.texts(css(".others section:nth-child({it}) li")).join(""))
+    == ["7★9★8★9★10★7★", "2★5★7★9★8★9★"]
+
+  // The same link changes nothing, and nor does another Ann's.
+  open_link(tab, link_from("Ann", ann))
+  expect totals(tab) == all and tab.count(role(:alert)) == 0
+  open_link(tab, link_from("Ann", bo))
+  expect totals(tab) == all and tab.has_text(role(:alert), "Ann's first trip stands.")
+
+  // A link carries only its sender's trip.
+  anns_tab = reopen_road(66, ann, browser: "Ann's")
+  open_link(anns_tab, send_challenge(tab, "Cy"))
+  expect anns_tab.texts(css(".races p")) == ["You beat Cy by 2 stars"]
+  expect totals(anns_tab)
+    == "Your album, 50 stars, Aunt Prudence, 45 stars, Cy, 48 stars, The Old Trucker, 53 stars"
+}
+
+test "your own link adds nobody, but your trip under another name does" {
+  set_time_limit(2m)
+  tab = reopen_road_66(ann)
+  open_link(tab, send_challenge(tab, " Ann "))
+  expect tab.count(css(".total")) == 3 and tab.count(css(".races")) == 0
+  expect tab.count(role(:alert)) == 0 and tab.address() == "/?road=66"
+  open_link(tab, link_from("Dee", ann))
+  expect tab.texts(css(".races p")) == ["A dead heat with Dee"]
 }

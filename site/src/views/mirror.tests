@@ -1,7 +1,5 @@
 import test_tabs { BrowserTab, css, wait }
-import ../driver { ann, choose, mirror_of, play, reopen_road, reopen_road_66, start_road_66 }
-import ../rules/challenge { challenge_by }
-import ../rules/entries { entry_of }
+import ../driver { ann, choose, mirror_of, play, reopen_road, reopen_road_66, start_road_66, store_friend }
 
 with test_tabs
 
@@ -32,10 +30,7 @@ test "the rules explain the mirror" {
 
 fn with_friends(plan: Str, names: [Text]) -> BrowserTab {
   tab = reopen_road_66(plan)
-  for name in names {
-    (key, text) = entry_of(challenge_by(name, ann))
-    tab.store(:unsent, key, text)
-  }
+  for name in names { store_friend(tab, name, ann) }
 
   wait(1s)
   tab

@@ -11,11 +11,12 @@ import ../words { habit_text }
 
 pub view WholeRoad(results: Results) {
   live exits = recaps(results)
+  live names: List<Text> = results.friends.map(friend => friend.name)
 
   fn keep_painted(canvas: HTMLCanvasElement) {
-    paint(canvas, @exits)
-    ResizeObserver(_ => paint(canvas, @exits)).observe(canvas)
-    canvas.on_contextrestored(_ => paint(canvas, @exits))
+    paint(canvas, @exits, @names)
+    ResizeObserver(_ => paint(canvas, @exits, @names)).observe(canvas)
+    canvas.on_contextrestored(_ => paint(canvas, @exits, @names))
   }
 
   <section>
@@ -28,9 +29,11 @@ pub view WholeRoad(results: Results) {
         </li>
       }
     </ul>
+    // The key has it painted afresh when a friend joins.
     <canvas
+      key={(@names, @exits.map(recap => recap.friends))}
       class="chart"
-      style.height="{chart.height}px"
+      style.height="{chart.height(@names.size)}px"
       role="img"
       aria-label="A chart of every exit. The table below has the same figures."
       on.mount={keep_painted(element)}
@@ -43,14 +46,14 @@ pub view WholeRoad(results: Results) {
     </ul>
     <details>
       <summary>"Every exit, as a table"</summary>
-      <ExitTable rows={@exits.map(row_for)}/>
+      <ExitTable rows={@exits.map(row_for)} friends={@names}/>
     </details>
   </section>
 }
 
-fn paint(canvas: HTMLCanvasElement, exits: [Recap]) {
+fn paint(canvas: HTMLCanvasElement, exits: [Recap], friends: List<Text>) {
   if canvas.client_width < 200 { return }
-  chart.draw(sharp_pen(canvas) else return, F64(canvas.client_width), exits)
+  chart.draw(sharp_pen(canvas) else return, F64(canvas.client_width), exits, friends)
 }
 
 data ExitRow {
@@ -63,6 +66,7 @@ data ExitRow {
   you: Text,
   prudence: Text,
   trucker: Text,
+  friends: List<Text>,
 }
 
 ExitRow is fields.Fields
@@ -78,11 +82,17 @@ fn row_for(recap: Recap) -> ExitRow {
     you: recap.yours.label,
     prudence: recap.rivals.label,
     trucker: recap.truckers.label,
+    friends: recap.friends.map(outcome => outcome.label),
   }
 }
 
-view ExitTable(rows: List<ExitRow>) {
-  live columns = [
+view ExitTable(rows: List<ExitRow>, friends: List<Text>) {
+  // A friend's column goes by its place, since their name could be that of another column.
+  live friends_columns = List.filled_by(friends.size, place => {
+    data_table.column("{place}", friends[place], has_data: false)
+  })
+
+  live first_columns = [
     data_table.column("mile", "Exit"),
     data_table.column("attraction", "Attraction"),
     data_table.column("owner", "Owner"),
@@ -91,9 +101,17 @@ view ExitTable(rows: List<ExitRow>) {
     data_table.column("you", "You"),
     data_table.column("prudence", "Prudence"),
     data_table.column("standard", "Her standard"),
-    data_table.column("trucker", "Trucker"),
   ]
+  live columns = @first_columns + @friends_columns + [data_table.column("trucker", "Trucker")]
   live table = data_table.table(rows, row => "{row.mile}", @columns, default_sort: "mile")
 
-  <data_table.Table table={@table} label="Every exit" cards={false}/>
+  <data_table.Table table={@table} label="Every exit" cards={false}>
+    view cell(row, field) {
+      if field.to_int() is some(place) and row.friends.get(place) is some(outcome) {
+        "{outcome}"
+      } else {
+        "{@table.cell_text(row, field)}"
+      }
+    }
+  </data_table.Table>
 }

@@ -1,5 +1,8 @@
 import test_tabs { BrowserTab, TestColor, css, wait }
-import ../driver { reopen_road, reopen_road_66 }
+import ../driver {
+  ann, bo, cy, link_from, logbook_of, open_link, open_still, reopen_road, reopen_road_66,
+  store_friend,
+}
 
 with test_tabs
 
@@ -72,9 +75,7 @@ test "the chart draws the same figures, and follows the window's width" {
   expect color_at_stars(tab, 1, 10.7) == padding and color_at_stars(tab, 1, 11.1) != padding
   expect color_at_stars(tab, 1, 8.0) == dark
   for row, expected in [plan + "-", "-s--PP--PP--PP--", "--PPPP---P----P-"] {
-    marks = List.filled_by(16, exit => color_over(tab, exit, 304.0 + 26.0 * F64(row)))
-    expect marks.map(it => if it == gold { "P" } else if it == teal { "s" } else { "-" }).join("")
-      == expected
+    expect marks_in_row(tab, row) == expected
   }
 }
 
@@ -97,4 +98,50 @@ fn heights_of_standard(tab: BrowserTab, exit: Int) -> List<Int> {
     color = tab.color_at(css(".chart"), 66.0 + column * F64(exit) + 4.0, 264.0 - 13.0 * F64(stars))
     (color.r, color.g, color.b) == dark and color.a == 255
   })
+}
+
+fn marks_in_row(tab: BrowserTab, row: Int) -> Text {
+  marks = List.filled_by(16, exit => color_over(tab, exit, 304.0 + 26.0 * F64(row)))
+  marks.map(it => if it == gold { "P" } else if it == teal { "s" } else { "-" }).join("")
+}
+
+test "each friend has a column in the table and a row in the chart, even one who joins later" {
+  set_time_limit(2m)
+  tab = reopen_road_66(cy)
+  tab.resize(1200, 2000)
+  open_link(tab, link_from("Bo", bo))
+  tab.click("Every exit, as a table")
+  store_friend(tab, "Ann", ann)
+  wait(1s)
+  expect tab.texts(css("thead th"))[5..]
+    == ["You", "Prudence", "Her standard", "Ann", "Bo", "Trucker"]
+  expect [9, 10, 11].map(place => initials(column_of(tab, place)))
+    == ["s-PPPP---P---P..", "PPPPPP..........", "--PPPP---P----P."]
+  expect List.filled_by(5, row => marks_in_row(tab, row)) == [
+    "---Ps-P-PP---PP-", "-s--PP--PP--PP--", "s-PPPP---P---P--", "PPPPPP----------",
+    "--PPPP---P----P-",
+  ]
+}
+
+test "friends may have the names of the table's other columns" {
+  tab = reopen_road_66(cy)
+  for name in ["Prudence", "mile"] { store_friend(tab, name, bo) }
+
+  tab.click("Every exit, as a table")
+  expect [7, 9, 10].map(place => initials(column_of(tab, place)))
+    == ["-s--PP--PP--PP..", "PPPPPP..........", "PPPPPP.........."]
+}
+
+// At two pixels for each of the page's, this chart would be taller than the largest canvas.
+test "with 150 friends, the chart still has its last rows" {
+  set_time_limit(3m)
+  tab = open_still("/")
+  tab.resize(600, 800, pixel_ratio: 2.0)
+  tab.store(:unsent, "logbook", logbook_of([(66, cy)]))
+  for number in 1..=150 {
+    store_friend(tab, "Friend {number}", if number == 150 { ann } else { bo })
+  }
+
+  open_link(tab, "/?road=66")
+  expect [151, 152].map(row => marks_in_row(tab, row)) == ["s-PPPP---P---P--", "--PPPP---P----P-"]
 }
