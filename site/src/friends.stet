@@ -29,6 +29,7 @@ pub live on_this_road = if travels.road_number is some(number) {
   []
 }
 
+pub live on_every_road = @roster.friends.values()
 pub live has_unsaved_trips = not @roster.unsaved().is_empty()
 pub live damaged_trips = max(@roster.saved.damaged.size, @damage_before_link)
 

@@ -4,6 +4,7 @@ import ./rules/glimpse { Glimpse }
 import ./rules/outcome { Outcome }
 import ./rules/outlook { Outlook, StarRange }
 import ./rules/reading { Loss }
+import ./rules/record { Record }
 import ./rules/results { Friend, Results }
 import ./rules/road { Exit, Road, Stars, all_exits, mile_of, thickest_haze, worst_habit }
 import ./rules/trip { Trip }
@@ -138,6 +139,10 @@ pub fn afterword(results: Results) -> Text {
   }
 
   "Even the Old Trucker, who knows the whole road, did no better."
+}
+
+pub fn record_text(record: Record) -> Text {
+  "{record.won.with_commas()} won, {record.tied.with_commas()} tied, {record.lost.with_commas()} lost"
 }
 
 // The spaces at its ends have been dropped.

@@ -62,6 +62,10 @@ nav a {
 nav a:hover { color: #c8402f }
 nav button { margin-top: 0.3rem }
 
+.record ul { margin: 0; padding: 0; font-size: 0.92rem; list-style: none }
+.record li { margin: 0; padding: 0.4rem 0; border-top: 1px dashed #33222b44 }
+.record bdi { font-weight: 700 }
+
 @media (max-width: 800px) {
   .front { grid-template: minmax(14rem, 1fr) auto / minmax(0, 1fr) }
   .poster { position: relative; order: 0 }

@@ -3,6 +3,7 @@ import ../art/route
 import ../art/scene { Scene }
 import ../art/site { Site }
 import ../friends
+import ../rules/record { Record, record_against_rival, records_against }
 import ../rules/rival
 import ../rules/road { RoadNumber, Sighting, deal }
 import ../rules/trip { exposures, most_stops }
@@ -39,6 +40,7 @@ pub view FrontPage() {
       <HowToPlay/>
       <Start/>
       <PastTrips/>
+      <Records/>
     </div>
   </main>
 }
@@ -62,8 +64,10 @@ view HowToPlay() {
 
 view Start() {
   // On a phone, taking the focus would scroll the news of a trip or a link off the screen.
-  live takes_focus =
-    travels.loss == :nothing and friends.damaged_trips == 0 and not friends.is_unreadable and not friends.is_overruled
+  live takes_focus = travels.loss == :nothing
+    and friends.damaged_trips == 0
+    and not friends.is_unreadable
+    and not friends.is_overruled
 
   <div class="start">
     if travels.road_number is some(number) {
@@ -119,4 +123,24 @@ fn summary(number: RoadNumber) -> Text {
   }
 
   "{words.stars_text(driven.score())} to Prudence's {rival.drive(deal(number)).score()}"
+}
+
+view Records() {
+  live rivals = record_against_rival(travels.book)
+  live others = records_against(travels.book, friends.on_every_road)
+
+  // Aunt Prudence drives every road, so without her there's nobody.
+  if @rivals is some(record) {
+    <section class="record">
+      <h2>"Your record"</h2>
+      <ul>
+        <RecordLine name="Aunt Prudence" record={record}/>
+        for (name, theirs) in @others key name { <RecordLine name={name} record={theirs}/> }
+      </ul>
+    </section>
+  }
+}
+
+view RecordLine(name: Str, record: Record) {
+  <li><bdi>{name}</bdi> ": {words.record_text(record)}"</li>
 }

@@ -1,5 +1,8 @@
-import test_tabs { BrowserTab, css, wait }
-import ../driver { choose, logbook_of, open_still }
+import test_tabs { BrowserTab, css, role, wait }
+import ../driver {
+  ann, bo, choose, cy, link_from, logbook_of, open_link, open_still, play, reopen_road_66,
+  store_friend,
+}
 
 with test_tabs
 
@@ -51,4 +54,38 @@ test "a long list doesn't stretch the picture" {
   tab.click("Older trips")
   picture = tab.bounding_box(css(".windshield"))
   expect picture.y == 0.0 and picture.height == 800.0
+}
+
+// Road 4 is a perfect 54 that Prudence ties, and road 8 is 35 to her 51.
+test "the record counts each finished trip once, and leaves out anyone with nothing counted" {
+  set_time_limit(2m)
+  tab = open_still("/")
+  tab.store(:unsent, "logbook", logbook_of([(66, cy), (4, "PP-----PPP-P"), (8, "PPPPPP")]))
+  for link in [link_from("Bo", bo), link_from("Ann", ann), link_from("Ann", ann)] {
+    open_link(tab, link)
+  }
+
+  open_link(tab, link_from("Dee", bo, road: 7))
+  choose(tab, "Hit the road")
+  play(tab, "-")
+  tab.click("Front page")
+  expect tab.texts(css(".record li")) == [
+    "Aunt Prudence: 1 won, 1 tied, 1 lost",
+    "Ann: 0 won, 0 tied, 1 lost",
+    "Bo: 1 won, 0 tied, 0 lost",
+  ]
+
+  // A friend's record is over all the roads that are shared with them.
+  store_friend(tab, "Bo", "PPPPPP", road: 8)
+  store_friend(tab, "Bo", "PPPPPP", road: 4)
+  expect tab.texts(css(".record li"))[2] == "Bo: 2 won, 1 tied, 0 lost"
+}
+
+test "with no trip finished there's no record, and a logbook with no friends has lost nothing" {
+  tab = reopen_road_66("--P")
+  tab.click("Front page")
+  expect tab.is_visible("Your latest trips") and not tab.is_visible("Your record")
+  expect tab.count(role(:alert)) == 0
+  tab.store(:unsent, "logbook", logbook_of([(66, "--PPPPPP")]))
+  expect tab.is_visible("Your record")
 }
