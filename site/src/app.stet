@@ -10,7 +10,13 @@ import ./views/front_page { FrontPage }
 import ./views/notices { Notices }
 
 // Nothing else writes to the browser's storage, so no screen can reach around the logbook.
-claim never uses Storage.set except [travels.save, friends.add_entry, friends.remove_if_damaged, friends.remember_name, sound.toggle]
+claim never uses Storage.set except [
+  travels.save,
+  friends.add_entry,
+  friends.remove_if_damaged,
+  friends.remember_name,
+  sound.toggle,
+]
 
 view Page() {
   <Notices/>

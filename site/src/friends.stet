@@ -71,6 +71,10 @@ pub fn start_afresh() {
 }
 
 fn take_up(friend: Challenge) {
+  // No link changes a move of the player's, in this tab or in storage.
+  claim travels.record never called and travels.set_out never called
+  claim never uses Storage.set except [add_entry, remove_if_damaged]
+
   catch_up()
   if @roster.join(friend, own_challenge(friend.road)) {
     @damage_before_link = @damaged_trips
@@ -121,18 +125,24 @@ fn add_entry(friend: Challenge) {
     area == :unsent and key == key_of(friend) and replaced is none and written == text_of(friend)
   }
 
+  claim before Storage.set_if_unchanged(_, key, _, _) { key.starts_with(key_prefix) }
   claim never uses Storage.set except [Storage.set_if_unchanged]
 
   _ = Storage.set_if_unchanged(:unsent, key_of(friend), none, text_of(friend))
 }
 
 fn remove_if_damaged(key: Str) {
+  require key.starts_with(key_prefix)
+
   // An entry is removed only if it can't be read, and a copy of it has been kept.
   claim before remove_entry(removed) {
     removed == key
-      and last Storage.get(:unsent, key) returned some(text)
-      and read_entry(key, text) is none
-      and last travels.set_aside(text) returned true
+      and any Storage.get(area, looked_at) returned some(text) {
+        area == :unsent
+          and looked_at == key
+          and read_entry(key, text) is none
+          and last travels.set_aside(text) returned true
+      }
   }
 
   claim never uses Storage.set except [travels.set_aside, remove_entry]

@@ -45,7 +45,6 @@ pub fn challenge_from(road: RoadNumber, take name: Name, trip: Trip) -> Challeng
 
 pub fn Challenge.trip(self) -> Trip {
   claim result.is_on(deal(@road)) and result.is_over()
-  claim @outcomes.size == exit_count
   claim every exit in 0..exit_count { describes(@outcomes[exit], result, exit) }
 
   retrace(deal(@road), @outcomes)

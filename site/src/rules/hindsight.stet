@@ -59,6 +59,8 @@ spec fn tells_the_truth(recap: Recap, results: Results, exit: Exit) -> Bool {
     and describes(recap.rivals, results.rivals, exit)
     and describes(recap.truckers, results.truckers, exit)
     and recap.friends.size == results.friends.size
-    and (every place, friend in results.friends { describes(recap.friends[place], friend.trip, exit) })
+    and (every place, friend in results.friends {
+      describes(recap.friends[place], friend.trip, exit)
+    })
     and recap.standard == rival.standard_at(results.rivals, exit)
 }

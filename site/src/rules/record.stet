@@ -4,14 +4,13 @@ import ./logbook { Logbook }
 import ./rival
 import ./road { RoadNumber, deal }
 import ./roster { order_of }
+import ./trip { Trip }
 
 pub data Record { won: Int = 0, tied: Int = 0, lost: Int = 0 }
 
 type Finish = won | tied | lost
 
 fn finish_of(yours: Int, theirs: Int) -> Finish {
-  claim (result == :won) == (yours > theirs) and (result == :lost) == (yours < theirs)
-
   if yours > theirs { :won } else if yours == theirs { :tied } else { :lost }
 }
 
@@ -23,15 +22,23 @@ fn Record.add(edit self, finish: Finish) {
   }
 }
 
+// A race counts only once the player's own trip is over.
+spec fn finish_on(book: Logbook, number: RoadNumber, theirs: Trip) -> Finish? {
+  yours = book.trip_on(number) else return none
+  if not yours.is_over() { return none }
+  if yours.score() > theirs.score() { return :won }
+  if yours.score() < theirs.score() { :lost } else { :tied }
+}
+
 fn finish_against_rival(book: Logbook, number: RoadNumber) -> Finish? {
-  claim (result is not none) == (book.trip_on(number) is some(trip) and trip.is_over())
+  claim result == finish_on(book, number, rival.drive(deal(number)))
 
   yours = try book.trip_on(number)
   if yours.is_over() { finish_of(yours.score(), rival.drive(deal(number)).score()) } else { none }
 }
 
 fn finish_against(book: Logbook, friend: Challenge) -> Finish? {
-  claim (result is not none) == (book.trip_on(friend.road) is some(trip) and trip.is_over())
+  claim result == finish_on(book, friend.road, friend.trip())
 
   yours = try book.trip_on(friend.road)
   if yours.is_over() { finish_of(yours.score(), friend.trip().score()) } else { none }
@@ -39,6 +46,12 @@ fn finish_against(book: Logbook, friend: Challenge) -> Finish? {
 
 // It's none until a trip has been finished.
 pub fn record_against_rival(book: Logbook) -> Record? {
+  spec roads = book.roads.keys()
+  claim (result else Record {}).won == roads.count(it => finish_against_rival(book, it) == :won)
+  claim (result else Record {}).tied == roads.count(it => finish_against_rival(book, it) == :tied)
+  claim (result else Record {}).lost == roads.count(it => finish_against_rival(book, it) == :lost)
+  claim result != Record {}
+
   var record = Record {}
   for number in book.roads.keys() { record.add(finish_against_rival(book, number) else continue) }
 
@@ -47,11 +60,36 @@ pub fn record_against_rival(book: Logbook) -> Record? {
 
 // These are in order of name, and leave out anyone with nothing counted.
 pub fn records_against(book: Logbook, friends: [Challenge]) -> List<(Name, Record)> {
+  claim every line in result {
+    line.1 != Record {} and is_record_of(line.0, line.1, book, friends)
+  }
+
+  claim every friend in friends {
+    if finish_against(book, friend) is not none {
+      any line in result { line.0 == friend.name }
+    }
+  }
+
   var records = Map<Name, Record>()
-  for friend in friends {
+  for at, friend in friends {
+    invariant every name: Name {
+      is_record_of(name, records.get(name) else Record {}, book, friends[..at])
+    }
+
+    invariant every _, record in records { record != Record {} }
+    invariant every earlier in friends[..at] {
+      if finish_against(book, earlier) is not none { records.has(earlier.name) }
+    }
+
     finish = finish_against(book, friend) else continue
     records.get_or_insert(friend.name, Record {}).add(finish)
   }
 
   records.map((name, record) => (name, record)).sorted_by(it => order_of(it.0))
+}
+
+spec fn is_record_of(name: Name, record: Record, book: Logbook, friends: [Challenge]) -> Bool {
+  record.won == friends.count(it => it.name == name and finish_against(book, it) == :won)
+    and record.tied == friends.count(it => it.name == name and finish_against(book, it) == :tied)
+    and record.lost == friends.count(it => it.name == name and finish_against(book, it) == :lost)
 }

@@ -22,14 +22,17 @@ pub type Results {
   claim @truckers.score() >= @yours.score() and @truckers.score() >= @rivals.score()
 
   // Nor is it below a friend's, which is worked out from this road just as yours is.
-  claim every friend in @friends { friend.trip.is_on(@road) and @truckers.score() >= friend.trip.score() }
+  claim every friend in @friends {
+    friend.trip.is_on(@road) and @truckers.score() >= friend.trip.score()
+  }
 
 pub fn Results.new(road: Road, moves: [Move], challenges: [Challenge] = []) -> Results {
   claim result.road == road and result.yours == replay(road, moves)
   claim result.rivals == rival.drive(road) and result.truckers == trucker.drive(road)
   claim result.friends.size == challenges.size
   claim every place, sent in challenges {
-    result.friends[place].name == sent.name and result.friends[place].trip == retrace(road, sent.outcomes)
+    result.friends[place].name == sent.name
+      and result.friends[place].trip == retrace(road, sent.outcomes)
   }
 
   yours = replay(road, moves)

@@ -93,7 +93,7 @@ pub spec fn left_only_duds(road: Road, trip: Trip) -> Bool {
 
 // How a trip ends if each move from here on is the one that she chooses from its outlook.
 spec fn played_out(trip: Trip) -> Trip {
-  claim result.carries_on_from(trip)
+  claim result.carries_on_from(trip) and result.is_over()
   decreases trip.moves_to_go()
 
   outlook = trip.outlook() else return trip
@@ -135,6 +135,7 @@ pub proof fn never_peeks(a: Road, b: Road, here: Exit) {
 
   claim drive(a).stops.has(here) == drive(b).stops.has(here)
   claim if a.stars(here) == b.stars(here) { drive(a).album.has(here) == drive(b).album.has(here) }
+  claim (drive(a).exit > here) == (drive(b).exit > here)
 
   stays_in_step(a, b, Trip(a), Trip(b), here)
 }
@@ -154,6 +155,7 @@ proof fn stays_in_step(a: Road, b: Road, on_a: Trip, on_b: Trip, here: Exit) {
     played_out(on_a).album.has(here) == played_out(on_b).album.has(here)
   }
 
+  claim (played_out(on_a).exit > here) == (played_out(on_b).exit > here)
   decreases on_a.moves_to_go()
 
   outlook = on_a.outlook() else return

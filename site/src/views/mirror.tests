@@ -1,5 +1,7 @@
 import test_tabs { BrowserTab, css, wait }
-import ../driver { ann, choose, mirror_of, play, reopen_road, reopen_road_66, start_road_66, store_friend }
+import ../driver {
+  ann, choose, mirror_of, play, reopen_road, reopen_road_66, start_road_66, store_friend,
+}
 
 with test_tabs
 
