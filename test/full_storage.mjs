@@ -4,16 +4,17 @@ import { expectSoon, openBrowser } from "./chromium.mjs";
 
 const browser = await openBrowser("player");
 const warning = () => browser.texts("[role=alert]");
-
-await browser.visit("/?road=66");
-await browser.choose("Hit the road", "Drive past");
-await browser.run(`
+const fillStorage = () => browser.run(`
   for (let size = 1 << 23, ballast = ""; size > 0; size >>= 1) {
     try {
       localStorage.ballast = ballast + "x".repeat(size);
       ballast = localStorage.ballast;
     } catch {}
   }`);
+
+await browser.visit("/?road=66");
+await browser.choose("Hit the road", "Drive past");
+await fillStorage();
 await browser.choose("Drive past", "Take the exit");
 await expectSoon("the warning", async () => (await warning()).includes("A reload will lose"), true);
 
@@ -22,4 +23,14 @@ await browser.choose("Take the photo");
 await expectSoon("the warning, once there's room", warning, "");
 await browser.visit("/");
 await expectSoon("the trip", () => browser.texts("nav span"), "Under way, with 5 photos left");
+
+// A friend's trip is kept in the same way.
+await fillStorage();
+await browser.visit("/?road=66&c=dbqsvkmfdstbpmkhgcjtjt");
+await expectSoon("Ann's warning", async () => (await warning()).includes("A reload will lose"), true);
+await browser.run(`localStorage.removeItem("ballast")`);
+await browser.choose("Drive past");
+await expectSoon("Ann's warning, once there's room", warning, "");
+await browser.visit("/?road=66");
+await expectSoon("the mirror", () => browser.texts(".mirror bdi"), "Prudence, Ann");
 await browser.kill();

@@ -1,5 +1,8 @@
 import test_tabs { css, wait }
-import ./driver { choose, logbook_of, open_still, play, reopen_road, reopen_road_66, start_road_66 }
+import ./driver {
+  ann, choose, logbook_of, open_still, play, reopen_road, reopen_road_66, start_road_66,
+  store_friend,
+}
 import ./rules/road { road_count }
 
 with test_tabs
@@ -197,6 +200,20 @@ test "nothing spills out of its box, in any layout" {
       if tab.overflows_horizontally(boxes) { too_narrow.push((width, height)) }
     }
   }
+
+  expect too_narrow == []
+}
+
+test "nor does anything spill with the widest name for a friend" {
+  set_time_limit(3m)
+  tab = reopen_road_66("PPPPPP")
+  store_friend(tab, "WWWWWWWWWWWW", ann)
+  choose(tab, each("Front page", "Challenge a friend"))
+  boxes = css("html, main, section:not(:has(.data-table)), li, dialog, .races, .total")
+  too_narrow = tight_widths.filter(width => {
+    tab.resize(width, 700)
+    tab.overflows_horizontally(boxes)
+  })
 
   expect too_narrow == []
 }

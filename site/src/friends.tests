@@ -87,6 +87,7 @@ test "a friend's first trip stands, and the page says so until the next move" {
   open_link(tab, link_from("Ann", bo))
   expect tab.texts(role(:alert)) == [first_stands] and mirror_of(tab) == before
   play(tab, "-")
+  expect tab.is_focused("Drive past")
   expect tab.count(role(:alert)) == 0
     and mirror_of(tab)[1] == "Ann drove past: 6 photos left · 0 stars"
 }

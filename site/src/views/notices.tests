@@ -1,5 +1,5 @@
 import test_tabs { BrowserTab, css, role, wait }
-import ../driver { choose, open_still, play, reopen_road_66, start_road_66 }
+import ../driver { ann, choose, link_from, open_still, play, reopen_road_66, start_road_66 }
 
 with test_tabs
 
@@ -42,6 +42,17 @@ test "on a small phone, the front page opens with the news of a loss in view" {
   tab.visit(each("/", "/?road=7"))
   wait(1s)
   expect tab.bounding_box(role(:alert)).y == 0.0
+}
+
+test "on a small phone, the front page opens with the challenger, or the news of a bad link, in view" {
+  link = link_from("Ann", ann)
+  (address, news) = each((link, css(".challenger")), ("{link}b", role(:alert)))
+  tab = open_still("/")
+  tab.resize(340, 560)
+  tab.visit(address)
+  wait(1s)
+  shown = tab.bounding_box(news)
+  expect shown.y >= 0.0 and shown.y + shown.height <= 560.0
 }
 
 test "the keys drive under a notice, though nothing has the focus" {
