@@ -11,6 +11,11 @@ Use the two buttons, or the ← and → keys. `?` shows the rules. At the end yo
 
 It's written in Stet, whose pages are experimental. It has been tried only in Chromium.
 
+## Open questions
+
+- **Should a second link that differs only on the road ahead be reported before your trip is over?** The ticket asks for that notice, and also that nothing shown depends on a later exit. The notice is given at once, and says only that the trips differ.
+- **Is a name that you used earlier still your own?** Only the latest is. So if you change it and then open one of your older links, that name joins as a friend, and no friend can be removed.
+
 ## What must always hold
 
 - A saved trip that can be read is never lost or turned back, whatever happens to another entry or in another tab.
@@ -37,15 +42,15 @@ It's written in Stet, whose pages are experimental. It has been tried only in Ch
 
 - **"Challenge a friend" asks your name, and remembers it.** A name is 1 to 12 characters once spaces at its ends are dropped. A character is what a reader would count as one, such as a flag or a letter with its accents. If the browser won't copy the link, it's shown.
 - **The link has the road, your name and your finished trip,** and needs no server. The name and the trip are a run of letters, whose length depends only on the name. That hides them from a glance, but not from someone who reads this code, and a link doesn't prove who sent it.
-- **A friend joins when you hit the road,** or at once on a road that you've begun or finished. A challenge that's cut short or changed, or isn't a finished trip within the rules, is said to be unreadable, and the road opens without it.
+- **A friend joins when you hit the road,** or at once on a road that you've begun or finished. A challenge that's cut short or changed, or isn't a finished trip within the rules, is said to be unreadable, and the road opens without it. A link that's cut before its `&c` is just a link to a road.
 - **A road keeps any number of friends, with one trip each.** They're known by their exact names, so "ann" isn't "Ann". They're listed in order of name, without regard to case or accents.
-  - The first trip stands, and if a later link differs, the page says so until your next move. It says that even if they differ only on the road ahead, but never where.
+  - The first trip stands, and if a later link differs, the page says so until your next move.
   - A link with your own trip and the name that you last sent a challenge under adds nobody.
   - Once a friend's trip is saved, the address becomes the road's plain one.
 - **Friends' trips are saved as safely as yours.** Full storage raises the same warning, and the next move saves them. If two tabs took different trips for one friend, the one that was saved stands. An open tab remembers them as it does yours. A failure to save your name gets no warning.
-- **Damage to a friend's trip costs no other trip,** and damage to yours costs no friend's. The page says how many were damaged until your next move, and copies each to "logbook.unread". The friend's link brings the trip back.
+- **Damage to a friend's trip costs no other trip,** and damage to yours costs no friend's. The page says how many were damaged, until your next move. A move or a new friend copies each to "logbook.unread" and removes it, so a reload after that doesn't say it again. The friend's link brings the trip back.
 - **The rear-view mirror shows Prudence and then each friend,** as they were when they'd left the exit that you last left. It gives what they did there, their photos left, and their stars at attractions where you stopped too. Their other photos are counted as unseen. It has room of its own above the road, and scrolls if there are too many drivers to fit. A car's color goes by its place in the list. The dashboard's clues take nothing from it.
-- **The album has each friend between Prudence and the Trucker,** with photos, a total, a row in the chart and a column in the table. Each gets a line under the headline. The headline and the postcard leave friends out.
+- **The album has each friend between Prudence and the Trucker,** with photos, a total, a row in the chart and a column in the table. Each gets a line under the headline. The table can't be sorted by a friend's column. The headline and the postcard leave friends out.
 - **The front page gives your record** against Prudence, and against each friend over the roads that you share. Only trips that you've finished count, each once, and anyone with nothing counted is left out. Equal scores are a tie, even for a perfect album.
 
 ## Choices that the brief left open
@@ -73,8 +78,16 @@ These are proved for every road and every sequence of moves. The claims are in s
 | Her standard is 8 stars, and one fewer every ten miles, or 1 once she has no exit to spare. It never rises. | `standards_fall_with_the_miles`, `standards_only_fall` |
 | She stops where the middle of the range meets her standard, or is half a star short and she has gas to spare. She photographs what meets it, and settles for less only when short of gas. Her trip always ends, with six photos. | `rival.choose`, `rival.drive` |
 | The all-knowing score is never below yours or the rival's, and comes from a trip that keeps the same rules. | `is_never_beaten`, `Results`, `trucker.drive` |
-| The three trips that the album compares are the one that your moves make, the rival's and the trucker's. Who won, and by how much, agrees with their scores. | `Results.new`, `Results.standing` |
+| Apart from friends', the trips that the album compares are the one that your moves make, the rival's and the trucker's. Who won, and by how much, agrees with their scores. | `Results.new`, `Results.standing` |
 | The figures for the chart and the table are each exit's own, with what each driver did there and the standard that the rival had there. An exit that a driver never reached is neither passed nor stopped at. | `recaps` |
+| The mirror's figures for a driver are what they did at the exit that you last left, their film by then, the stars of their photos where you stopped too, and the number of their others. | `glimpse_of` |
+| Those figures don't depend on what anyone does from your exit on, or on the worth of anything but what you've stopped at and left. Prudence's don't depend on the road from your exit on. That the mirror shows just these figures is only tested. | `mirror_keeps_secrets`, `rival_tells_nothing_ahead` |
+| A challenge is a finished trip within the rules, and a link is read only if it's exactly the one for such a trip on that road. Both are checked on every call. That every finished trip makes a link that reads back is only tested. | `Challenge`, `challenge_from`, `read_code` |
+| A friend's trip in the album is driven again by your rules, and its score is never above the Old Trucker's. | `Results`, `Results.new`, `Challenge.trip` |
+| A friend joins unless that name already has a trip on the road, or the challenge is your own. Joining changes no other friend's trip. Working out your own challenge is only tested. | `Roster`, `Roster.join`, `Roster.overrules` |
+| When a tab takes in what's saved, it has every saved friend's trip, and keeps the rest of its own. A road lists just its own friends. Their order is only tested. | `Roster.catch_up`, `Roster.on_road` |
+| A friend's entry reads back as it was saved. Whatever else is damaged, each friend whose entry can be read is kept, and each other entry is listed as damaged. | `text_of`, `read_entries` |
+| A record counts the wins, ties and losses on the roads that you've finished: all of them against Prudence, and those with a trip of theirs against a friend. Just the drivers with something counted have one. | `record_against_rival`, `records_against` |
 | The road that's picked is undriven, and one is picked unless all have been begun. If the Old Trucker outscores the rival on any undriven road, he does on the one that's picked. That both buttons use this pick is only tested. | `pick_road`, `can_be_won`, `trucker.score` |
 | A new road starts with no moves. Recording a move only adds it to the end of its own road's list. | `Logbook`, `Logbook.begin`, `Logbook.record` |
 | When a tab takes in what's saved, it has every saved trip in full. On a road where another tab has saved a move, it has just that trip, so a move that was chosen before the other tab's is dropped. On every other road it keeps its own moves. | `Journal`, `Journal.catch_up` |
@@ -89,17 +102,18 @@ These are proved in site/src/art, of what the drawing code is asked to draw:
 | An album's photos are of its own exits, in order, with their true ratings. | `photos_of` |
 | A billboard is written with its owner, title and boast, an exit sign with its mile, and the postcard with its captions and scores. Wording them is only tested. This rests on Stet's experimental model of a page. | `draw_billboard`, `draw_exit_sign`, `postcard.draw`, `draw_print` |
 
-This is proved in site/src/travels.stet, and rests on the same model:
+These are proved in site/src/travels.stet and friends.stet, and rest on the same model:
 
 | Rule | Where |
 |-|-|
 | Saving replaces the logbook's text only if it's still the text that was just read, and only with a logbook that has every trip that was read from it, in full. Setting damaged text aside never writes over the logbook. | `save`, `set_aside` |
+| Saving a friend's trip only fills that friend's own key, while it's empty. An entry is removed only after it was found unreadable and a copy was kept. | `add_entry`, `remove_if_damaged` |
 
-The compiler also checks that nothing but `save` and muting the sound writes to the browser's storage.
+The compiler also checks that nothing but those, muting the sound and remembering your name writes to the browser's storage. Taking up a link is checked to make no move, and to write only by `add_entry` and `remove_if_damaged`.
 
 ### Where the proofs stop
 
-No proof says what a view shows or which pixels get painted, or that the page passes the rules the right road and moves. Nor does one say that a move does get saved, or that muting leaves the logbook alone. A browser has no lock on its storage, so if two tabs save within a few milliseconds, one's move may be written over. That tab then warns, and its next move saves both.
+No proof says what a view shows or which pixels get painted, or that the page passes the rules the right road and moves. Nor does one say that a move or a friend does get saved, or that muting and remembering your name leave the logbook alone. A browser has no lock on its storage, so if two tabs save within a few milliseconds, one's move may be written over. That tab then warns, and its next move saves both.
 
 These are only tested:
 
@@ -110,6 +124,8 @@ These are only tested:
 - All that the page shows and does, mostly on road 66. Tests in Chromium read back the clues, the dashboard, the album and the table. They try double clicks, held keys, reloads, two tabs, full or damaged storage, a logbook from an earlier version, and windows from 320 pixels wide.
 - Each button that saves anything keeps all of 300 earlier trips, and a new road keeps their unsaved moves. Three tabs that share full storage are compared with a plain model.
 - A trip outlasts a killed browser and a spell of full storage, and every screen is painted again after a reset of the graphics. The scripts in test/ do all three to a real Chromium.
+- Sending and taking up a challenge, the mirror, and friends in the album and the record, including with full or damaged storage and three tabs. Links are cut at every length, and changed at every letter. The mirror is tried with 4 and 40 friends, and the chart with 150.
+- Friends outlast a real Chromium that's killed or full, and the link is shown when it refuses to copy.
 - What's on the canvases, by sample pixels. An attraction has no hard edge from the highway, and is sharp and in its true condition once you park. The saved postcard has the photos of your own album. The chart has the rival's standard, including on road 227, where she runs short of exits.
 
 The artwork and the placing of text on the canvases were checked only by eye. The sounds run in the tests, but nobody has listened to them.
@@ -118,9 +134,10 @@ The artwork and the placing of text on the canvases were checked only by eye. Th
 
 | In site/src | |
 |-|-|
-| rules/ | The deck, a trip, the two other drivers, the pick of a new road, and the logbook with how it's read and merged. It has no vars or views. |
+| rules/ | The deck, a trip, the two other drivers, the pick of a new road, and the logbook with how it's read and merged. Also the mirror's glimpses, challenges and their links, the roster of friends and the record. It has no vars or views. |
 | art/ | Everything that's drawn on a canvas. There are no picture files, apart from the tab's icon. |
 | views/ | The front page, the drive, the album and the notices above them. |
-| travels.stet, words.stet, sound.stet | Saving and the address, the sentences, and the tones. |
+| travels.stet, friends.stet | Saving your trips and your friends', and the address. |
+| words.stet, sound.stet | The sentences, and the tones. |
 
-The page uses Stet's look, icons, dialog, shortcuts, toasts and extra/data_table. The warning about saving isn't a toast or Stet's own notice, since those float over the choices. The chart is drawn by hand, since this copy of Stet has no part for charts.
+The page uses Stet's look, icons, dialog, shortcuts, toasts and extra/data_table. The warning about saving isn't a toast or Stet's own notice, since those float over the choices. The chart is drawn by hand, since this copy of Stet has no part for charts. The mirror and the record are short lists of sentences with nothing to sort, so they aren't data tables, and each driver has a car in place of Stet's avatar.
