@@ -11,17 +11,12 @@ Use the two buttons, or the ← and → keys. `?` shows the rules. At the end yo
 
 It's written in Stet, whose pages are experimental. It has been tried only in Chromium.
 
-## Open questions
-
-- **Should a second link that differs only on the road ahead be reported before your trip is over?** The ticket asks for that notice, and also that nothing shown depends on a later exit. The notice is given at once, and says only that the trips differ.
-- **Is a name that you used earlier still your own?** Only the latest is. So if you change it and then open one of your older links, that name joins as a friend, and no friend can be removed.
-
 ## What must always hold
 
 - A saved trip that can be read is never lost or turned back, whatever happens to another entry or in another tab.
 - While an undriven road can be won, every road that the game picks can be.
 - Every road keeps its attractions, clues and scores, so a link or a saved trip always opens on the same road.
-- Until your trip is over, nothing shown about another driver depends on the exit that you're at or a later one, or gives the rating of an attraction that you didn't stop at.
+- Until your trip is over, nothing shown about another driver depends on the exit that you're at or a later one, or gives the rating of an attraction that you didn't stop at. The one exception is the notice that a friend's first trip stands.
 - A friend's score is what their trip earns by your rules, so it's never above the Old Trucker's.
 - No link ever changes a move of yours.
 
@@ -44,8 +39,8 @@ It's written in Stet, whose pages are experimental. It has been tried only in Ch
 - **The link has the road, your name and your finished trip,** and needs no server. The name and the trip are a run of letters, whose length depends only on the name. That hides them from a glance, but not from someone who reads this code, and a link doesn't prove who sent it.
 - **A friend joins when you hit the road,** or at once on a road that you've begun or finished. A challenge that's cut short or changed, or isn't a finished trip within the rules, is said to be unreadable, and the road opens without it. A link that's cut before its `&c` is just a link to a road.
 - **A road keeps any number of friends, with one trip each.** They're known by their exact names, so "ann" isn't "Ann". They're listed in order of name, without regard to case or accents.
-  - The first trip stands, and if a later link differs, the page says so until your next move.
-  - A link with your own trip and the name that you last sent a challenge under adds nobody.
+  - The first trip stands, and if a later link differs, the page says so until your next move. It's been decided that it does so at once, even mid-trip when the two differ only on the road ahead. It never says where they differ.
+  - A link with your own trip and the name that you last sent a challenge under adds nobody. It's been decided that only that latest name is your own. So if you change it and then open one of your older links, the old name joins as a friend, and no friend can be removed.
   - Once a friend's trip is saved, the address becomes the road's plain one.
 - **Friends' trips are saved as safely as yours.** Full storage raises the same warning, and the next move saves them. If two tabs took different trips for one friend, the one that was saved stands. An open tab remembers them as it does yours. A failure to save your name gets no warning.
 - **Damage to a friend's trip costs no other trip,** and damage to yours costs no friend's. The page says how many were damaged, until your next move. A move or a new friend copies each to "logbook.unread" and removes it, so a reload after that doesn't say it again. The friend's link brings the trip back.
