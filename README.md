@@ -11,6 +11,10 @@ Use the two buttons, or the ← and → keys. `?` shows the rules. At the end yo
 
 It's written in Stet, whose pages are experimental. It has been tried only in Chromium.
 
+## Open questions
+
+- **Should a road that's under way say anything about its friends in the list of trips?** The ticket asks for the top friend on every road that has one. But who's top, and with how many stars, can depend on the road ahead and on attractions that you passed, which a rule below forbids showing. So the line waits until your trip is over. Their names alone would give nothing away.
+
 ## What must always hold
 
 - A saved trip that can be read is never lost or turned back, whatever happens to another entry or in another tab.
@@ -19,6 +23,8 @@ It's written in Stet, whose pages are experimental. It has been tried only in Ch
 - Until your trip is over, nothing shown about another driver depends on the exit that you're at or a later one, or gives the rating of an attraction that you didn't stop at. The one exception is the notice that a friend's first trip stands.
 - A friend's score is what their trip earns by your rules, so it's never above the Old Trucker's.
 - No link ever changes a move of yours.
+- A top friend's score in the list of trips is the one that the album gives them on that road, and no other friend there has more.
+- Looking at the list of trips changes no trip, yours or a friend's.
 
 ## Roads and trips
 
@@ -46,6 +52,7 @@ It's written in Stet, whose pages are experimental. It has been tried only in Ch
 - **Damage to a friend's trip costs no other trip,** and damage to yours costs no friend's. The page says how many were damaged, until your next move. A move or a new friend copies each to "logbook.unread" and removes it, so a reload after that doesn't say it again. The friend's link brings the trip back.
 - **The rear-view mirror shows Prudence and then each friend,** as they were when they'd left the exit that you last left. It gives what they did there, their photos left, and their stars at attractions where you stopped too. Their other photos are counted as unseen. It has room of its own above the road, and scrolls if there are too many drivers to fit. A car's color goes by its place in the list. The dashboard's clues take nothing from it.
 - **The album has each friend between Prudence and the Trucker,** with photos, a total, a row in the chart and a column in the table. Each gets a line under the headline. The table can't be sorted by a friend's column. The headline and the postcard leave friends out.
+- **Each finished road in the list of trips names its top friend,** on a second, smaller line of its link, whether or not they beat you. Two who tie are both named. Of three or more, the first in order of name is named, and the others are counted. Prudence and the Trucker aren't friends, and a road with no friends, or one that's under way, has no such line. It keeps up with other tabs.
 - **The front page gives your record** against Prudence, and against each friend over the roads that you share. Only trips that you've finished count, each once, and anyone with nothing counted is left out. Equal scores are a tie, even for a perfect album.
 
 ## Choices that the brief left open
