@@ -6,6 +6,7 @@ import ./rules/entries { key_of, key_prefix, read_entries, read_entry, text_of }
 import ./rules/link { read_code }
 import ./rules/road { RoadNumber }
 import ./rules/roster { Roster }
+import ./rules/top_friends { TopFriends, top_friends }
 import ./travels
 
 // Stet's notice of a failed save would cover the choices, and this isn't worth a warning.
@@ -53,6 +54,8 @@ task take_up_on_begun_road {
 
   take_up(@challenge else return)
 }
+
+pub fn top_on(number: RoadNumber) -> TopFriends? { top_friends(travels.book, @roster, number) }
 
 pub fn remember_name(name: Name) { @naming.set(name) }
 

@@ -49,9 +49,6 @@ nav { display: grid }
 h2 { margin: 0 0 0.3rem; font-size: 1rem }
 
 nav a {
-  display: flex;
-  justify-content: space-between;
-  gap: 1rem;
   padding: 0.4rem 0;
   border-top: 1px dashed #33222b44;
   color: var(--ink);
@@ -59,6 +56,8 @@ nav a {
   text-decoration: none;
 }
 
+.first-line { display: flex; justify-content: space-between; gap: 1rem }
+nav small { display: block; color: inherit; font-size: 0.8rem; overflow-wrap: anywhere }
 nav a:hover { color: #c8402f }
 nav button { margin-top: 0.3rem }
 

@@ -6,6 +6,7 @@ import ../friends
 import ../rules/record { Record, record_against_rival, records_against }
 import ../rules/rival
 import ../rules/road { RoadNumber, Sighting, deal }
+import ../rules/top_friends { TopFriends }
 import ../rules/trip { exposures, most_stops }
 import ../travels
 import ../words
@@ -92,6 +93,9 @@ view Start() {
 }
 
 view PastTrips() {
+  // Looking at the list changes no trip.
+  claim never uses Storage.set
+
   var listed = trips_at_first
 
   live newest_first = travels.book.roads.keys().reversed()
@@ -108,7 +112,10 @@ view PastTrips() {
       <h2>"Your latest trips"</h2>
       for number in @newest_first[..min(@newest_first.size, @listed)] {
         <a id="trip-{number}" href="/?road={number}">
-          <strong>"Road {number}"</strong> <span>{summary(number)}</span>
+          <div class="first-line">
+            <strong>"Road {number}"</strong> <span>{summary(number)}</span>
+          </div>
+          if friends.top_on(number) is some(top) { <TopFriendsLine top={top}/> }
         </a>
       }
       if @listed < @newest_first.size { <button on.click={list_older()}>"Older trips"</button> }
@@ -123,6 +130,20 @@ fn summary(number: RoadNumber) -> Text {
   }
 
   "{words.stars_text(driven.score())} to Prudence's {rival.drive(deal(number)).score()}"
+}
+
+// Each name is isolated, so that one that's written right to left can't reorder the sentence.
+view TopFriendsLine(top: TopFriends) {
+  <small>
+    if top.names.size == 1 { "Top friend: " } else { "Top friends: " }
+    <bdi>{top.names[0]}</bdi>
+    if top.names.size == 2 {
+      " and " <bdi>{top.names[1]}</bdi>
+    } else if top.names.size > 2 {
+      " and {(top.names.size - 1).with_commas()} others"
+    }
+    ", with {words.stars_text(top.stars)}"
+  </small>
 }
 
 view Records() {

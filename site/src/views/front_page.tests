@@ -89,3 +89,109 @@ test "with no trip finished there's no record, and a logbook with no friends has
   tab.store(:unsent, "logbook", logbook_of([(66, "--PPPPPP")]))
   expect tab.is_visible("Your record")
 }
+
+// Like Ann's, this trip on road 66 is worth 50 stars.
+const zoe = "---P-PP-PP----P"
+
+// Opens each of these links on road 66, where the player has 48 stars, and then the front page.
+fn front_page_after(links: [Text]) -> BrowserTab {
+  tab = reopen_road_66(cy)
+  take_up(tab, links)
+  tab
+}
+
+fn take_up(tab: BrowserTab, links: [Text]) {
+  for link in links { open_link(tab, link) }
+
+  tab.click("Front page")
+}
+
+fn top_lines(tab: BrowserTab) -> List<Text> { tab.texts(css("nav a small")) }
+
+fn lines_of(tab: BrowserTab, road: Int) -> List<Text> {
+  tab.texts(css("#trip-{road} span, #trip-{road} small"))
+}
+
+test "a road's top friend is part of its link, and keeps up with another tab" {
+  set_time_limit(2m)
+  tab = front_page_after([])
+  expect lines_of(tab, 66) == ["48 stars to Prudence's 45"]
+  take_up(tab, [link_from("Bo", bo)])
+  expect lines_of(tab, 66) == ["48 stars to Prudence's 45", "Top friend: Bo, with 40 stars"]
+  _ = open_still(link_from("Ann", ann))
+  wait(2s)
+  expect lines_of(tab, 66) == ["48 stars to Prudence's 45", "Top friend: Ann, with 50 stars"]
+  tab.click(css("nav small"))
+  expect tab.address() == "/?road=66"
+  expect tab.texts(css(".total h2"))[..4] == ["Your album", "Aunt Prudence", "Ann", "Bo"]
+  expect tab.texts(css(".total strong"))[..4] == ["48 stars", "45 stars", "50 stars", "40 stars"]
+}
+
+test "two friends who tie are named in order, and more are counted" {
+  set_time_limit(2m)
+  tab = front_page_after([link_from("Zoë", zoe), link_from("Bo", bo), link_from("Ann", ann)])
+  expect top_lines(tab) == ["Top friends: Ann and Zoë, with 50 stars"]
+  take_up(tab, [link_from("abe", zoe)])
+  expect top_lines(tab) == ["Top friends: abe and 2 others, with 50 stars"]
+}
+
+test "a friend can be top with no stars, or with one" {
+  set_time_limit(2m)
+  tab = front_page_after([link_from("Dee", "----------------")])
+  expect top_lines(tab) == ["Top friend: Dee, with 0 stars"]
+  take_up(tab, [link_from("Eve", "-------P--------")])
+  expect top_lines(tab) == ["Top friend: Eve, with 1 star"]
+}
+
+test "a top friend's first trip stands" {
+  set_time_limit(2m)
+  tab = front_page_after([link_from("Bo", bo), link_from("Bo", ann)])
+  expect top_lines(tab) == ["Top friend: Bo, with 40 stars"]
+}
+
+fn all_stored(tab: BrowserTab) -> List<(Text, Text?)> {
+  tab.stored_keys(:unsent).map(key => (key, tab.stored(:unsent, key)))
+}
+
+test "each road has its own top friend, older ones too, and looking changes no trip" {
+  set_time_limit(2m)
+  tab = front_page_after([link_from("Ann", ann), link_from("Bo", bo)])
+  tab.store(:unsent, "logbook", logbook_of([(66, cy), (8, bo), (1, bo), (2, bo), (3, bo)]))
+  open_link(tab, link_from("Bo", "----------PPPPPP", road: 8))
+  before = all_stored(tab)
+  tab.click("Front page")
+  expect roads_listed(tab) == ["Road 3", "Road 2", "Road 1", "Road 8"] and top_lines(tab).size == 1
+  expect lines_of(tab, 8) == ["35 stars to Prudence's 51", "Top friend: Bo, with 36 stars"]
+  tab.click("Older trips")
+  expect lines_of(tab, 66) == ["48 stars to Prudence's 45", "Top friend: Ann, with 50 stars"]
+  expect all_stored(tab) == before and tab.count(role(:alert)) == 0
+}
+
+test "a road that's under way has no top friend until the trip is over" {
+  set_time_limit(2m)
+  tab = reopen_road_66(cy[..each(0, cy.size - 1)])
+  take_up(tab, [link_from("Ann", ann)])
+  expect lines_of(tab, 66) is [only] and only.starts_with("Under way")
+  tab.store(:unsent, "logbook", logbook_of([(66, cy)]))
+  expect lines_of(tab, 66) == ["48 stars to Prudence's 45", "Top friend: Ann, with 50 stars"]
+}
+
+test "a friend who couldn't be saved can be top, since the album has them too" {
+  set_time_limit(2m)
+  tab = front_page_after([link_from("Bo", bo)])
+  tab.set_storage_full(true)
+  take_up(tab, [link_from("Ann", ann)])
+  expect top_lines(tab) == ["Top friend: Ann, with 50 stars"]
+}
+
+test "on a narrow screen the top friends wrap below the first line, and nothing is cut off" {
+  set_time_limit(2m)
+  wide = each("WWWWWWWWWWWW", "W‱‱‱‱‱‱‱‱‱‱‱")
+  tab = front_page_after([link_from(wide, ann), link_from("Zoë & <b>", ann)])
+  tab.resize(320, 640)
+  expect top_lines(tab) == ["Top friends: {wide} and Zoë & <b>, with 50 stars"]
+  (first, second) = (tab.bounding_box(css(".first-line")), tab.bounding_box(css("nav small")))
+  expect second.y >= first.y + first.height and second.height > first.height
+  expect second.x >= 0.0 and second.x + second.width <= 320.0
+  expect not tab.overflows_horizontally(css("html, nav a, nav small"))
+}
