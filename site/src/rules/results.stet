@@ -8,6 +8,10 @@ import ./trucker
 
 pub data Friend { key name: Name, trip: Trip }
 
+pub fn friends_on(road: Road, challenges: [Challenge]) -> List<Friend> {
+  challenges.map(sent => Friend { name: sent.name, trip: retrace(road, sent.outcomes) })
+}
+
 pub type Results {
   pub readonly road: Road,
   pub readonly yours: Trip,
@@ -37,7 +41,7 @@ pub fn Results.new(road: Road, moves: [Move], challenges: [Challenge] = []) -> R
 
   yours = replay(road, moves)
   rivals = rival.drive(road)
-  friends = challenges.map(sent => Friend { name: sent.name, trip: retrace(road, sent.outcomes) })
+  friends = friends_on(road, challenges)
   proof trucker.is_never_beaten(road, yours)
   proof trucker.is_never_beaten(road, rivals)
   prove every friend in friends { trucker.drive(road).score() >= friend.trip.score() } by {

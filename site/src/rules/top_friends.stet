@@ -1,7 +1,7 @@
 // Which of the player's friends did best on a road.
 import ./challenge { Name }
 import ./logbook { Logbook }
-import ./results { Results }
+import ./results { Results, friends_on }
 import ./road { RoadNumber, deal }
 import ./roster { Roster }
 
@@ -29,7 +29,7 @@ pub fn top_friends(book: Logbook, roster: Roster, number: RoadNumber) -> TopFrie
   }
 
   if not (try book.trip_on(number)).is_over() { return none }
-  friends = roster.on_road(number)
-  stars = try friends.map(it => it.trip().score()).max()
-  TopFriends { names: friends.filter(it => it.trip().score() == stars).map(it => it.name), stars }
+  friends = friends_on(deal(number), roster.on_road(number))
+  stars = try friends.map(it => it.trip.score()).max()
+  TopFriends { names: friends.filter(it => it.trip.score() == stars).map(it => it.name), stars }
 }
