@@ -90,6 +90,7 @@ These are proved for every road and every sequence of moves. The claims are in s
 | When a tab takes in what's saved, it has every saved friend's trip, and keeps the rest of its own. A road lists just its own friends. Their order is only tested. | `Roster.catch_up`, `Roster.on_road` |
 | A friend's entry reads back as it was saved. Whatever else is damaged, each friend whose entry can be read is kept, and each other entry is listed as damaged. | `text_of`, `read_entries` |
 | A record counts the wins, ties and losses on the roads that you've finished: all of them against Prudence, and those with a trip of theirs against a friend. Just the drivers with something counted have one. | `record_against_rival`, `records_against` |
+| A road has top friends just when your trip on it is over and it has a friend. They're all of those whom the album's figures give the most stars, in the album's order, and with those stars. The line's wording is only tested. | `top_friends` |
 | The road that's picked is undriven, and one is picked unless all have been begun. If the Old Trucker outscores the rival on any undriven road, he does on the one that's picked. That both buttons use this pick is only tested. | `pick_road`, `can_be_won`, `trucker.score` |
 | A new road starts with no moves. Recording a move only adds it to the end of its own road's list. | `Logbook`, `Logbook.begin`, `Logbook.record` |
 | When a tab takes in what's saved, it has every saved trip in full. On a road where another tab has saved a move, it has just that trip, so a move that was chosen before the other tab's is dropped. On every other road it keeps its own moves. | `Journal`, `Journal.catch_up` |
@@ -111,7 +112,7 @@ These are proved in site/src/travels.stet and friends.stet, and rest on the same
 | Saving replaces the logbook's text only if it's still the text that was just read, and only with a logbook that has every trip that was read from it, in full. Setting damaged text aside never writes over the logbook. | `save`, `set_aside` |
 | Saving a friend's trip only fills that friend's own key, while it's empty. An entry is removed only after it was found unreadable and a copy was kept. | `add_entry`, `remove_if_damaged` |
 
-The compiler also checks that nothing but those, muting the sound and remembering your name writes to the browser's storage. Taking up a link is checked to make no move, and to write only by `add_entry` and `remove_if_damaged`.
+The compiler also checks that nothing but those, muting the sound and remembering your name writes to the browser's storage. Taking up a link is checked to make no move, and to write only by `add_entry` and `remove_if_damaged`. The list of trips is checked to write nothing.
 
 ### Where the proofs stop
 
@@ -127,6 +128,7 @@ These are only tested:
 - Each button that saves anything keeps all of 300 earlier trips, and a new road keeps their unsaved moves. Three tabs that share full storage are compared with a plain model.
 - A trip outlasts a killed browser and a spell of full storage, and every screen is painted again after a reset of the graphics. The scripts in test/ do all three to a real Chromium.
 - Sending and taking up a challenge, the mirror, and friends in the album and the record, including with full or damaged storage and three tabs. Links are cut at every length, and changed at every letter. The mirror is tried with 4 and 40 friends, and the chart with 150.
+- The top friend's line: with ties, on older roads and one that's under way, with a second tab or full storage, and at 320 pixels wide.
 - Friends outlast a real Chromium that's killed or full, and the link is shown when it refuses to copy.
 - What's on the canvases, by sample pixels. An attraction has no hard edge from the highway, and is sharp and in its true condition once you park. The saved postcard has the photos of your own album. The chart has the rival's standard, including on road 227, where she runs short of exits.
 
@@ -136,7 +138,7 @@ The artwork and the placing of text on the canvases were checked only by eye. Th
 
 | In site/src | |
 |-|-|
-| rules/ | The deck, a trip, the two other drivers, the pick of a new road, and the logbook with how it's read and merged. Also the mirror's glimpses, challenges and their links, the roster of friends and the record. It has no vars or views. |
+| rules/ | The deck, a trip, the two other drivers, the pick of a new road, and the logbook with how it's read and merged. Also the mirror's glimpses, challenges and their links, the roster of friends, a road's top friends and the record. It has no vars or views. |
 | art/ | Everything that's drawn on a canvas. There are no picture files, apart from the tab's icon. |
 | views/ | The front page, the drive, the album and the notices above them. |
 | travels.stet, friends.stet | Saving your trips and your friends', and the address. |
