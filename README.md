@@ -66,7 +66,7 @@ It's written in Stet, whose pages are experimental. It has been tried only in Ch
 
 ## The rules, and how they're checked
 
-These are proved for every road and every sequence of moves. The claims are in site/src/rules.
+These are proved for every road and every sequence of moves, apart from the parts that are marked as only tested. The claims are in site/src/rules.
 
 | Rule | Where |
 |-|-|
@@ -81,21 +81,21 @@ These are proved for every road and every sequence of moves. The claims are in s
 | She stops where the middle of the range meets her standard, or is half a star short and she has gas to spare. She photographs what meets it, and settles for less only when short of gas. Her trip always ends, with six photos. | `rival.choose`, `rival.drive` |
 | The all-knowing score is never below yours or the rival's, and comes from a trip that keeps the same rules. | `is_never_beaten`, `Results`, `trucker.drive` |
 | Apart from friends', the trips that the album compares are the one that your moves make, the rival's and the trucker's. Who won, and by how much, agrees with their scores. | `Results.new`, `Results.standing` |
-| The figures for the chart and the table are each exit's own, with what each driver did there and the standard that the rival had there. An exit that a driver never reached is neither passed nor stopped at. | `recaps` |
-| The mirror's figures for a driver are what they did at the exit that you last left, their film by then, the stars of their photos where you stopped too, and the number of their others. | `glimpse_of` |
-| Those figures don't depend on what anyone does from your exit on, or on the worth of anything but what you've stopped at and left. Prudence's don't depend on the road from your exit on. That the mirror shows just these figures is only tested. | `mirror_keeps_secrets`, `rival_tells_nothing_ahead` |
+| The figures for the chart and the table give each exit's billboard and stars, what each driver did there, and the rival's standard there. An exit that a driver never reached is neither passed nor stopped at. | `recaps` |
+| The mirror's figures give each driver as of the exit that you last left: what they did there, their photos left, their stars where you stopped too, and how many other photos they have. | `glimpse_of` |
+| Those figures don't depend on what anyone does at your exit or later, and use only the ratings of your own earlier stops. Prudence's don't depend on the attractions still to come. That the mirror shows just these figures is only tested. | `mirror_keeps_secrets`, `rival_tells_nothing_ahead` |
 | A challenge is a finished trip within the rules, and a link is read only if it's exactly the one for such a trip on that road. Both are checked on every call. That every finished trip makes a link that reads back is only tested. | `Challenge`, `challenge_from`, `read_code` |
 | A friend's trip in the album is driven again by your rules, and its score is never above the Old Trucker's. | `Results`, `Results.new`, `Challenge.trip` |
-| A friend joins unless that name already has a trip on the road, or the challenge is your own. Joining changes no other friend's trip. Working out your own challenge is only tested. | `Roster`, `Roster.join`, `Roster.overrules` |
-| When a tab takes in what's saved, it has every saved friend's trip, and keeps the rest of its own. A road lists just its own friends. Their order is only tested. | `Roster.catch_up`, `Roster.on_road` |
-| A friend's entry reads back as it was saved. Whatever else is damaged, each friend whose entry can be read is kept, and each other entry is listed as damaged. | `text_of`, `read_entries` |
-| A record counts the wins, ties and losses on the roads that you've finished: all of them against Prudence, and those with a trip of theirs against a friend. Just the drivers with something counted have one. | `record_against_rival`, `records_against` |
-| A road has top friends just when your trip on it is over and it has a friend. They're all of those whom the album's figures give the most stars, in the album's order, and with those stars. The line's wording is only tested. | `top_friends` |
+| A friend joins unless that name already has a trip on the road, or the challenge is your own. Joining changes no other friend's trip. Knowing which challenge is your own is only tested. | `Roster`, `Roster.join`, `Roster.overrules` |
+| When a tab catches up with storage, it gets every friend's trip that's saved, and keeps its other friends. A road lists just its own friends. Their order is only tested. | `Roster.catch_up`, `Roster.on_road` |
+| A friend's entry reads back as it was saved. Whatever else is damaged, each friend whose entry can be read stays on their road, and each other entry is listed as damaged. That each is then given the trip in their entry is only tested. | `text_of`, `read_entries` |
+| Your record counts wins, ties and losses on the roads that you've finished. Against Prudence that's all of them, and against a friend it's those that you share. Anyone with nothing counted is left out. | `record_against_rival`, `records_against` |
+| A road with friends has a top friend once your trip on it is over, and not before. It's the friend with the most stars in the album, or all who tie for that, in the album's order and with the album's score. The line's wording is only tested. | `top_friends` |
 | The road that's picked is undriven, and one is picked unless all have been begun. If the Old Trucker outscores the rival on any undriven road, he does on the one that's picked. That both buttons use this pick is only tested. | `pick_road`, `can_be_won`, `trucker.score` |
 | A new road starts with no moves. Recording a move only adds it to the end of its own road's list. | `Logbook`, `Logbook.begin`, `Logbook.record` |
-| When a tab takes in what's saved, it has every saved trip in full. On a road where another tab has saved a move, it has just that trip, so a move that was chosen before the other tab's is dropped. On every other road it keeps its own moves. | `Journal`, `Journal.catch_up` |
-| A logbook that the page has saved reads back as it was. Putting a damaged one's readable entries together keeps each of their roads, with moves of its own. Finding those entries, counting the others and reading an earlier version's logbook are only tested. | `read`, `book_of` |
-| A longer list of moves keeps every photo and stop so far, never goes back, and gains nothing at an exit that was passed. | `replay`, `more_moves_never_go_back`, `growing_never_turns_back` |
+| When a tab catches up with storage, it gets every saved trip in full. If another tab has saved a move on a road, that trip stands, and this tab's unsaved moves there are dropped. On every other road it keeps its own moves. | `Journal`, `Journal.catch_up` |
+| A logbook that the page has saved reads back as it was. In a damaged one, each road with a readable entry keeps the moves of one such entry. Finding those entries, choosing between two for one road, counting the lost ones and reading an earlier version's logbook are only tested. | `read`, `book_of` |
+| Adding moves to a saved trip keeps every photo and stop so far, never goes back, and gains nothing at an exit that was passed. | `replay`, `more_moves_never_go_back`, `growing_never_turns_back` |
 
 These are proved in site/src/art, of what the drawing code is asked to draw:
 
@@ -103,24 +103,34 @@ These are proved in site/src/art, of what the drawing code is asked to draw:
 |-|-|
 | The scene is given an attraction's worth only where you've stopped. Any other is to be drawn blurred, and only as good as it looks. | `sites_near`, `Site.appearance` |
 | An album's photos are of its own exits, in order, with their true ratings. | `photos_of` |
-| A billboard is written with its owner, title and boast, an exit sign with its mile, and the postcard with its captions and scores. Wording them is only tested. This rests on Stet's experimental model of a page. | `draw_billboard`, `draw_exit_sign`, `postcard.draw`, `draw_print` |
+| A billboard is written with its owner, title and boast, an exit sign with its mile, the postcard with its scores, and a photo on it with its caption. Their wording, and that the postcard has your photos, are only tested. This rests on Stet's experimental model of a page. | `draw_billboard`, `draw_exit_sign`, `postcard.draw`, `draw_print` |
 
 These are proved in site/src/travels.stet and friends.stet, and rest on the same model:
 
 | Rule | Where |
 |-|-|
-| Saving replaces the logbook's text only if it's still the text that was just read, and only with a logbook that has every trip that was read from it, in full. Setting damaged text aside never writes over the logbook. | `save`, `set_aside` |
-| Saving a friend's trip only fills that friend's own key, while it's empty. An entry is removed only after it was found unreadable and a copy was kept. | `add_entry`, `remove_if_damaged` |
+| A save keeps, in full, every trip that it has just read from the logbook, and leaves the logbook alone if it finds that it has changed since. Copying damaged text aside never writes over the logbook. | `save`, `set_aside` |
+| Saving a friend's trip only fills that friend's own key, while it's empty. An entry is removed only after it was found unreadable. That a copy of it is kept, and that nothing else is removed with it, are only tested. | `add_entry`, `remove_if_damaged` |
 
-The compiler also checks that nothing but those, muting the sound and remembering your name writes to the browser's storage. Taking up a link is checked to make no move, and to write only by `add_entry` and `remove_if_damaged`. The list of trips is checked to write nothing.
+The compiler also checks these:
+
+- The page writes to the browser's storage only in those ways, or to mute the sound or remember your name.
+- Taking up a link makes no move, and writes only to save friends or remove their damaged entries.
+- The list of trips writes nothing.
 
 ### Where the proofs stop
 
-No proof says what a view shows or which pixels get painted, or that the page passes the rules the right road and moves. Nor does one say that a move or a friend does get saved, or that muting and remembering your name leave the logbook alone. A browser has no lock on its storage, so if two tabs save within a few milliseconds, one's move may be written over. That tab then warns, and its next move saves both.
+No proof says what a view shows or which pixels get painted, or that the page passes the rules the right road and moves. Nor does one say that a move or a friend does get saved, or that muting and remembering your name leave the logbook alone.
+
+The proofs also take storage as the page finds it:
+
+- A browser has no lock on its storage, so if two tabs save within a few milliseconds, one's move may be written over. That tab then warns, and its next move saves both.
+- Just after the browser was killed, a link can go wrong. Your own can add you as a friend, a friend's second can be dropped without the notice, and a new friend can be left unsaved. REVIEWS.md has these bugs.
 
 These are only tested:
 
 - The deal uses no card more often than the deck holds it, and each road is dealt as it always has been. Both are tried on all 99,999 roads.
+- A tab forgets its trips and friends only when storage has been cleared.
 - The table's words, such as "Trip over" at an exit that a driver never reached.
 - Parked or waiting at an exit, the odometer gives that exit's number. It's read at all 16.
 - The wording of the signs, the warnings and the album's remarks. The warnings are tried with every mix of exits, gas and film.
