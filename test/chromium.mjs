@@ -61,7 +61,22 @@ export async function openBrowser(profile) {
   running.add(child);
 
   const send = connect(child.stdio[3], child.stdio[4]);
-  const { targetId } = await send("Target.createTarget", { url: "about:blank" });
+
+  // A browser stands for its first tab too.
+  return {
+    ...(await openTab(send)),
+    openTab: () => openTab(send),
+    async kill() {
+      running.delete(child);
+      process.kill(-child.pid, "SIGKILL");
+      await once(child, "exit");
+    },
+  };
+}
+
+// Each has a window of its own, since a hidden tab draws no frames.
+async function openTab(send) {
+  const { targetId } = await send("Target.createTarget", { url: "about:blank", newWindow: true });
   const { sessionId } = await send("Target.attachToTarget", { targetId, flatten: true });
   const tell = (method, params) => send(method, params, sessionId);
   const run = async (expression) =>
@@ -94,11 +109,12 @@ export async function openBrowser(profile) {
       await send("Browser.crashGpuProcess");
       await expectSoon("the canvases are restored", () => run("isBack"), true);
     },
-    async kill() {
-      running.delete(child);
-      process.kill(-child.pid, "SIGKILL");
-      await once(child, "exit");
+    freeze: () => tell("Page.setWebLifecycleState", { state: "frozen" }),
+    async wake() {
+      await tell("Page.setWebLifecycleState", { state: "active" });
+      await tell("Emulation.setFocusEmulationEnabled", { enabled: true });
     },
+    deleteBrowsingData: () => tell("Storage.clearDataForOrigin", { origin, storageTypes: "all" }),
   };
 }
 
