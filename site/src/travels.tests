@@ -1,5 +1,7 @@
 import test_tabs { BrowserTab, css, role, wait }
-import ./driver { choose, logbook_of, open_still, play, reopen_road_66, start_road_66 }
+import ./driver {
+  ann, choose, logbook_of, open_still, play, reopen_road_66, start_road_66, store_friend,
+}
 import ./rules/reading { spoiled }
 
 with test_tabs
@@ -200,4 +202,65 @@ test "setting out on a new road keeps an old trip's unsaved moves" {
   tab.set_storage_full(false)
   choose(tab, "Hit the road")
   expect has_saved(tab, [(66, "--P-")] + many_trips[1..])
+}
+
+// How the logbook that a tab falls asleep with came to be there.
+type Origin = begun_here | earlier_version | oldest_version | damaged
+
+// It knows of Ann, and unless the logbook is damaged, of a trip on road 66 that's at exit 7.
+fn tab_with_a_past(origin: Origin) -> BrowserTab {
+  tab = match origin {
+    :begun_here => start_road_66()
+    :earlier_version => open_with(logbook_of([(66, "P-")]))
+    :oldest_version => open_with(logbook_of([(66, "P-")]), area: :local)
+    :damaged => open_with("damaged")
+  }
+
+  if origin == :begun_here { play(tab, "P-") }
+  store_friend(tab, "Ann", ann)
+  tab
+}
+
+// Unheard, all that's stored gives way to what a new browser saves of this one trip.
+fn delete_and_drive(sleeper: BrowserTab, road: Int, plan: Str) {
+  fresh = open_still("/?road={road}", browser: "fresh")
+  choose(fresh, "Hit the road")
+  play(fresh, plan)
+  for area in [test_tabs.TabStorageArea.local, :unsent] {
+    for key in sleeper.stored_keys(area) + fresh.stored_keys(area) {
+      sleeper.store(area, key, fresh.stored(area, key), is_heard: false)
+    }
+  }
+}
+
+fn has_friends_saved(tab: BrowserTab) -> Bool {
+  tab.stored_keys(:unsent).any(key => key.starts_with("friend/"))
+}
+
+test "whatever a sleeping tab knew before the data was deleted, it saves none of it again" {
+  set_time_limit(5m)
+  origin = each(Origin.all)
+  (road, plan) = each((66, "P"), (66, "P-"), (8, ""))
+  tab = tab_with_a_past(origin)
+  tab.visit("/?road=9")
+  delete_and_drive(tab, road, plan)
+  choose(tab, "Hit the road")
+  expect tab.stored(:unsent, "logbook") == logbook_of([(road, plan), (9, "")])
+  expect not has_friends_saved(tab) and tab.count(role(:alert)) == 0
+  expect tab.is_visible("Exit 2")
+}
+
+test "a move on a deleted trip is dropped, and the screen shows what has been saved since" {
+  set_time_limit(3m)
+  (road, plan, shown) = each(
+    (66, "", "Exit 2, 6 photos left"),
+    (66, "--", "Exit 7, 6 photos left"),
+    (8, "-", "You've been sent down road 66."),
+  )
+  tab = tab_with_a_past(:begun_here)
+  delete_and_drive(tab, road, plan)
+  choose(tab, "Drive past")
+  expect tab.stored(:unsent, "logbook") == logbook_of([(road, plan)])
+  expect not has_friends_saved(tab) and tab.count(role(:alert)) == 0
+  expect tab.texts(css(".exit-number, .film h3, .notebook strong, .start p")).join(", ") == shown
 }
