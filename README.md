@@ -18,6 +18,7 @@ It's written in Stet, whose pages are experimental. It has been tried only in Ch
 ## What must always hold
 
 - A saved trip that can be read is never lost or turned back, whatever happens to another entry or in another tab.
+- What you've deleted stays deleted, and never displaces a trip begun since.
 - While an undriven road can be won, every road that the game picks can be.
 - Every road keeps its attractions, clues and scores, so a link or a saved trip always opens on the same road.
 - Until your trip is over, nothing shown about another driver depends on the exit that you're at or a later one, or gives the rating of an attraction that you didn't stop at. The one exception is the notice that a friend's first trip stands.
@@ -37,7 +38,10 @@ It's written in Stet, whose pages are experimental. It has been tried only in Ch
   - Damaged text is copied to "logbook.unread" before it's replaced, though the page can't bring it back.
   - Of two entries for one road, the first stands unless the second carries on from it. The other counts as lost.
 - **The game plays on when storage is full,** and warns above the screen that a reload will lose the latest moves. Once there's room, the next move saves them all, and keeps what other tabs have saved. If two tabs moved on the same road, the trip that was saved stands, even if their moves agree as far as it goes. A failure to save the choice of sound gets no warning.
-- **An open tab remembers its trips.** If they're damaged or written over in storage, its next move saves them again. If storage is cleared, it forgets them.
+- **An open tab remembers its trips.** If they're damaged or written over in storage, its next move saves them again.
+- **Deleting the browser's data makes every tab forget its trips and friends,** even one that sleeps until another has begun a new trip. Each new logbook is saved beside a random mark, and a tab takes the data as deleted once the logbook or a mark that it has seen is gone. A logbook from an earlier version has no mark, and counts as deleted once a marked one takes its place.
+  - So damage that removes the logbook or its mark counts as deletion. The tab then keeps just what's in storage, and drops its unsaved moves and friends without a warning.
+  - A tab that's still running an earlier version neither makes marks nor looks for them, so deletion can be missed while one is open.
 
 ## Friends
 
@@ -130,7 +134,7 @@ The proofs also take storage as the page finds it:
 These are only tested:
 
 - The deal uses no card more often than the deck holds it, and each road is dealt as it always has been. Both are tried on all 99,999 roads.
-- A tab forgets its trips and friends only when storage has been cleared.
+- A tab forgets its trips and friends when storage has been cleared, and only then. That includes a tab that slept through it, which is also tried in a real Chromium.
 - The table's words, such as "Trip over" at an exit that a driver never reached.
 - Parked or waiting at an exit, the odometer gives that exit's number. It's read at all 16.
 - The wording of the signs, the warnings and the album's remarks. The warnings are tried with every mix of exits, gas and film.

@@ -229,5 +229,6 @@ test "an open tab forgets its friends if storage is cleared" {
 
   expect tab.count(role(:alert)) == 0
   choose(tab, "Hit the road")
-  expect followers(tab) == ["Prudence"] and tab.stored_keys(:unsent) == ["logbook"]
+  expect followers(tab) == ["Prudence"]
+  expect tab.stored_keys(:unsent).map(key => key.cut('/').0) == ["logbook", "logbook.mark"]
 }

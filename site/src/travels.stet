@@ -1,5 +1,6 @@
 // The player's trips, which are kept in the browser. The address says which one is being shown.
 import json
+import page
 import router
 import storage
 import ./friends
@@ -14,7 +15,13 @@ import ./rules/trip { Move }
 // of moves. Earlier versions of the page kept it in :local.
 const logbook_key = "logbook"
 
+// Each new logbook gets a random mark, which only clearing the storage takes away. That tells it
+// from an old one that was written over. A mark is a key with no text, so two tabs that begin a
+// logbook at once keep each other's.
+const mark_prefix = "logbook.mark/"
+
 var journal = Journal(read(stored_text(), inherited_text()))
+var known_marks = stored_marks()
 
 // This counts the times that another tab's trip has taken the place of the one on the screen.
 pub var times_overruled = 0
@@ -29,6 +36,7 @@ pub live road_asked_for = router.query("road")
 pub live road_number = RoadNumber.of(@road_asked_for?.to_int() else 0)
 
 pub fn set_out(number: RoadNumber) {
+  catch_up(stored_text())
   @journal.begin(number)
   save()
   friends.follow(number)
@@ -50,18 +58,30 @@ fn stored_text() -> Text? { Storage.get(:unsent, logbook_key) }
 
 fn inherited_text() -> Text? { Storage.get(:local, logbook_key) }
 
-fn catch_up(text: Text?) {
-  inherited = inherited_text()
+fn mark_keys() -> List<Text> {
+  Storage.keys(:unsent).filter(key => key.starts_with(mark_prefix))
+}
 
-  // Whoever clears the browser's storage means the trips to go.
-  if text is none and inherited is none and not @journal.saved.book.roads.is_empty() {
+// It's empty only if there's no logbook. One that an earlier version began has a blank mark.
+fn stored_marks() -> List<Text> {
+  if stored_text() is none and inherited_text() is none { return [] }
+  marks = mark_keys()
+  if marks.is_empty() { [""] } else { marks }
+}
+
+fn catch_up(text: Text?) {
+  on_screen = @road_number
+  shown = moves_on(on_screen)
+
+  // Whoever clears the browser's storage means the trips to go, even if this tab slept through it.
+  marks = stored_marks()
+  if @known_marks.any(mark => not marks.has(mark)) {
     @journal = Journal(read(none, none))
     friends.start_afresh()
   }
 
-  on_screen = @road_number
-  shown = moves_on(on_screen)
-  @journal.catch_up(read(text, inherited))
+  @known_marks = marks
+  @journal.catch_up(read(text, inherited_text()))
   if not moves_on(on_screen).starts_with(shown) { @times_overruled += 1 }
 }
 
@@ -80,13 +100,27 @@ fn save() {
       and any book: Logbook { json.spells(written, book) and book.grew_from(found.book) }
   }
 
-  claim never uses Storage.set except [Storage.set_if_unchanged, set_aside]
+  claim never uses Storage.set except [Storage.set_if_unchanged, set_aside, mark_new_logbook]
 
   text = stored_text()
   catch_up(text)
   merged = json.encode(@journal.book)
   if @loss != :nothing and text is some(damaged) and not set_aside(damaged) { return }
-  if Storage.set_if_unchanged(:unsent, logbook_key, text, merged) { @journal.mark_saved() }
+  if @known_marks.is_empty() and not mark_new_logbook() { return }
+  if Storage.set_if_unchanged(:unsent, logbook_key, text, merged) {
+    @journal.mark_saved()
+    @known_marks = stored_marks()
+  }
+}
+
+// Returns false if there's no room for the mark.
+fn mark_new_logbook() -> Bool {
+  claim before Storage.set(_, key, _) { key.starts_with(mark_prefix) }
+  claim never uses Storage.set except [Storage.set]
+
+  for key in mark_keys() { _ = Storage.set(:unsent, key, none) }
+
+  Storage.set(:unsent, "{mark_prefix}{page.uuid()}", "")
 }
 
 // Keeps a copy beside any earlier ones, or returns false if there's no room for it.
