@@ -61,15 +61,22 @@ export async function openBrowser(profile) {
   running.add(child);
 
   const send = connect(child.stdio[3], child.stdio[4]);
+  async function exited() {
+    await once(child, "exit");
+    running.delete(child);
+  }
 
   // A browser stands for its first tab too.
   return {
     ...(await openTab(send)),
     openTab: () => openTab(send),
-    async kill() {
-      running.delete(child);
+    kill() {
       process.kill(-child.pid, "SIGKILL");
-      await once(child, "exit");
+      return exited();
+    },
+    quit() {
+      send("Browser.close");
+      return exited();
     },
   };
 }
@@ -99,6 +106,10 @@ async function openTab(send) {
         await run(`${hasButton(label)}.click()`);
       }
     },
+    async type(text) {
+      await run(`document.querySelector("input").select()`);
+      await tell("Input.insertText", { text });
+    },
     async picture() {
       const { data } = await tell("Page.captureScreenshot");
       return createHash("sha256").update(data).digest("hex");
@@ -108,6 +119,21 @@ async function openTab(send) {
       await run(`isBack = false; addEventListener("contextrestored", () => isBack = true, true)`);
       await send("Browser.crashGpuProcess");
       await expectSoon("the canvases are restored", () => run("isBack"), true);
+    },
+    // On each later visit, the page waits this much longer for its first database, as on a slow disk.
+    async slowDown(ms) {
+      await tell("Page.enable");
+      await tell("Page.addScriptToEvaluateOnNewDocument", {
+        source: `indexedDB.open = (...details) => {
+          delete indexedDB.open;
+          const request = indexedDB.open(...details);
+          request.addEventListener("success", (event) => {
+            event.stopImmediatePropagation();
+            setTimeout(() => request.dispatchEvent(new Event("success")), ${ms});
+          }, { once: true });
+          return request;
+        }`,
+      });
     },
     freeze: () => tell("Page.setWebLifecycleState", { state: "frozen" }),
     async wake() {

@@ -3,9 +3,7 @@
 // That mustn't cost a move, or an earlier friend.
 import { setTimeout as sleep } from "node:timers/promises";
 import { expectSoon, openBrowser } from "./chromium.mjs";
-
-const fromAnn = "/?road=66&c=dbqsvkmfdstbpmkhgcjtjt";
-const fromBo = "/?road=66&c=fjpkbddcfjpkbsstgdjv";
+import { fromAnn, fromBo } from "./road_66.mjs";
 
 let browser = await openBrowser("player");
 const screen = () => browser.texts(".mirror bdi, .exit-number");

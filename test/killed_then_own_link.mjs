@@ -1,0 +1,30 @@
+#!/usr/bin/env node
+// The player's own link adds nobody, even if the browser was killed just after they sent it.
+import { setTimeout as sleep } from "node:timers/promises";
+import { expectSoon, openBrowser } from "./chromium.mjs";
+import { fromBo, fromCy, sendChallenge, sixPhotos } from "./road_66.mjs";
+
+let browser = await openBrowser("player");
+await browser.visit("/?road=66");
+await browser.choose("Hit the road", ...sixPhotos);
+await browser.waitFor("Challenge a friend");
+
+// The trip is on the disk after a quit, so the kill takes only the name.
+await browser.quit();
+browser = await openBrowser("player");
+await browser.visit("/?road=66");
+await sendChallenge(browser, "Cy");
+await sleep(2000);
+await browser.kill();
+
+browser = await openBrowser("player");
+await browser.visit(fromCy);
+await expectSoon("the address", () => browser.run("location.search"), "?road=66");
+const album = () => browser.texts("[role=alert], h1, .races p");
+await expectSoon("the album", album, "Aunt Prudence wins by 5 stars");
+await browser.visit("/");
+const friends = () => browser.texts("nav small, .record li");
+await expectSoon("the front page", friends, "Aunt Prudence: 0 won, 0 tied, 1 lost");
+await browser.visit(fromBo);
+await expectSoon("Bo's album", album, "Aunt Prudence wins by 5 stars, A dead heat with Bo");
+await browser.kill();
