@@ -1,4 +1,5 @@
 // The trip and the links that several of the scripts use.
+import { crc32 } from "node:zlib";
 
 // Photographing the first six exits gives 40 stars, to Prudence's 45.
 export const sixPhotos = Array(6).fill(["Take the exit", "Take the photo"]).flat();
@@ -13,4 +14,14 @@ export async function sendChallenge(tab, name) {
   await tab.waitFor("Copy the link");
   await tab.type(name);
   await tab.choose("Copy the link");
+}
+
+// The link of a friend with this name who drove as Ann did.
+export function linkFrom(name) {
+  const [trip, bytes] = [0x0d5d5ff6, Buffer.alloc(8)];
+  const checksum = crc32(`66 ${trip} ${name}`);
+  bytes.writeUInt32BE(checksum);
+  bytes.writeInt32BE(trip ^ checksum, 4);
+  const hex = Buffer.concat([bytes, Buffer.from(name)]).toString("hex");
+  return `/?road=66&c=${hex.replace(/./g, (digit) => "bcdfghjkmnpqrstv"[parseInt(digit, 16)])}`;
 }
