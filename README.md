@@ -19,6 +19,7 @@ It's written in Stet, whose pages are experimental. It has been tried only in Ch
 
 - A saved trip that can be read is never lost or turned back, whatever happens to another entry or in another tab.
 - What you've deleted stays deleted, and never displaces a trip begun since.
+- A kill loses no trip or friend that was saved two seconds earlier, and makes up none.
 - While an undriven road can be won, every road that the game picks can be.
 - Every road keeps its attractions, clues and scores, so a link or a saved trip always opens on the same road.
 - Until your trip is over, nothing shown about another driver depends on the exit that you're at or a later one, or gives the rating of an attraction that you didn't stop at. The one exception is the notice that a friend's first trip stands.
@@ -49,6 +50,7 @@ It's written in Stet, whose pages are experimental. It has been tried only in Ch
 - **The link has the road, your name and your finished trip,** and needs no server. The name and the trip are a run of letters, whose length depends only on the name. That hides them from a glance, but not from someone who reads this code, and a link doesn't prove who sent it.
 - **A friend joins when you hit the road,** or at once on a road that you've begun or finished. A challenge that's cut short or changed, or isn't a finished trip within the rules, is said to be unreadable, and the road opens without it. A link that's cut before its `&c` is just a link to a road.
 - **A road keeps any number of friends, with one trip each.** They're known by their exact names, so "ann" isn't "Ann". They're listed in order of name, without regard to case or accents.
+  - A link does the same after the browser was killed as after a normal quit.
   - The first trip stands, and if a later link differs, the page says so until your next move. It's been decided that it does so at once, even mid-trip when the two differ only on the road ahead. It never says where they differ.
   - A link with your own trip and the name that you last sent a challenge under adds nobody. It's been decided that only that latest name is your own. So if you change it and then open one of your older links, the old name joins as a friend, and no friend can be removed.
   - Once a friend's trip is saved, the address becomes the road's plain one.
@@ -129,7 +131,7 @@ No proof says what a view shows or which pixels get painted, or that the page pa
 The proofs also take storage as the page finds it:
 
 - A browser has no lock on its storage, so if two tabs save within a few milliseconds, one's move may be written over. That tab then warns, and its next move saves both.
-- Just after the browser was killed, a link can go wrong. Your own can add you as a friend, a friend's second can be dropped without the notice, and a new friend can be left unsaved. REVIEWS.md has these bugs.
+- What a killed browser lost comes back a moment after the page opens, and a link waits for that. The page knows that moment because Stet reads a file only after it, which Stet doesn't promise, so a script tests it.
 
 These are only tested:
 
@@ -144,6 +146,7 @@ These are only tested:
 - Sending and taking up a challenge, the mirror, and friends in the album and the record, including with full or damaged storage and three tabs. Links are cut at every length, and changed at every letter. The mirror is tried with 4 and 40 friends, and the chart with 150.
 - The top friend's line: with ties, on older roads and one that's under way, with a second tab or full storage, and at 320 pixels wide.
 - Friends outlast a real Chromium that's killed or full, and the link is shown when it refuses to copy.
+- Links after a kill: your own, a known friend's, their second and a new friend's, with more or less lost and a slow disk. A new friend's is also tried with four tabs that open together.
 - What's on the canvases, by sample pixels. An attraction has no hard edge from the highway, and is sharp and in its true condition once you park. The saved postcard has the photos of your own album. The chart has the rival's standard, including on road 227, where she runs short of exits.
 
 The artwork and the placing of text on the canvases were checked only by eye. The sounds run in the tests, but nobody has listened to them.

@@ -52,7 +52,17 @@ task take_up_on_begun_road {
   restart on @challenge
   run while @challenge is some(friend) and travels.book.roads.has(friend.road)
 
-  take_up(@challenge else return)
+  take_up_once_recovered(@challenge else return)
+}
+
+// What a link does depends on the player's name, trip and friends, so it needs them all back. Being
+// an action, this goes on if the player leaves the link's address meanwhile.
+action take_up_once_recovered(friend: Challenge) {
+  queue if running
+
+  await until travels.has_recovered
+  travels.look_again()
+  if travels.book.roads.has(friend.road) { take_up(friend) }
 }
 
 pub fn top_on(number: RoadNumber) -> TopFriends? { top_friends(travels.book, @roster, number) }
@@ -61,7 +71,12 @@ pub fn remember_name(name: Name) { @naming.set(name) }
 
 // The player has set out on this road, or made a move on it.
 pub fn follow(number: RoadNumber) {
-  if @challenge is some(friend) and friend.road == number { take_up(friend) }
+  if @challenge is some(friend) and friend.road == number {
+    // The link stays in the address, for the task above.
+    if not travels.has_recovered { return }
+    take_up(friend)
+  }
+
   save()
   @damage_before_link = 0
   if travels.road_number == number { drop_link(number) }
@@ -84,7 +99,7 @@ fn take_up(friend: Challenge) {
     save()
   }
 
-  if not @is_overruled { drop_link(friend.road) }
+  if @challenge == friend and not @is_overruled { drop_link(friend.road) }
 }
 
 fn own_challenge(number: RoadNumber) -> Challenge? {

@@ -26,7 +26,11 @@ var known_marks = stored_marks()
 // This counts the times that another tab's trip has taken the place of the one on the screen.
 pub var times_overruled = 0
 
-live other_tabs = storage.watch(logbook_key, on.outside_change: catch_up(stored_text()))
+// What a killed browser lost comes back a moment after the page opens. Until this is true, storage
+// may be a minute out of date, and a save may be undone.
+pub var has_recovered = false
+
+live other_tabs = storage.watch(logbook_key, on.outside_change: look_again())
 
 pub live book = @journal.book
 pub live loss = @journal.saved.loss
@@ -35,8 +39,19 @@ pub live has_driven_every_road = @book.roads.size == road_count
 pub live road_asked_for = router.query("road")
 pub live road_number = RoadNumber.of(@road_asked_for?.to_int() else 0)
 
+// Stet says nothing when there was nothing to put back, but it reads a file only once it has
+// looked. No file has this key. test/links_after_a_kill.mjs fails if that order ever changes.
+task recover {
+  _ = await Storage.get_file(logbook_key)
+  look_again()
+  if @has_unsaved_moves { save() }
+  @has_recovered = true
+}
+
+pub fn look_again() { catch_up(stored_text()) }
+
 pub fn set_out(number: RoadNumber) {
-  catch_up(stored_text())
+  look_again()
   @journal.begin(number)
   save()
   friends.follow(number)
@@ -44,7 +59,7 @@ pub fn set_out(number: RoadNumber) {
 }
 
 pub fn set_out_on_new_road() {
-  catch_up(stored_text())
+  look_again()
   set_out(pick_road(@book, 1 + Random.below(road_count)) else return)
 }
 
