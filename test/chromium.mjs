@@ -110,6 +110,12 @@ async function openTab(send) {
       await run(`document.querySelector("input").select()`);
       await tell("Input.insertText", { text });
     },
+    // The font's size is the one in the browser's settings.
+    async resize(width, height, fontSize) {
+      await tell("Page.setFontSizes", { fontSizes: { standard: fontSize } });
+      const screen = { width, height, deviceScaleFactor: 1, mobile: false };
+      await tell("Emulation.setDeviceMetricsOverride", screen);
+    },
     async picture() {
       const { data } = await tell("Page.captureScreenshot");
       return createHash("sha256").update(data).digest("hex");
