@@ -61,6 +61,10 @@ It's written in Stet, whose pages are experimental. It has been tried only in Ch
 - **Each finished road in the list of trips names its top friend,** on a second, smaller line of its link, whether or not they beat you. Two who tie are both named. Of three or more, the first in order of name is named, and the others are counted. Prudence and the Trucker aren't friends, and a road with no friends, or one that's under way, has no such line. It keeps up with other tabs.
 - **The front page gives your record** against Prudence, and against each friend over the roads that you share. Only trips that you've finished count, each once, and anyone with nothing counted is left out. Equal scores are a tie, even for a perfect album.
 
+## The screens
+
+- **No screen runs off either side,** from 320 pixels wide, with the browser's font at any size from 16 to 24. A larger font gets the layout of a smaller window. The album's table scrolls sideways within itself.
+
 ## Choices that the brief left open
 
 - **There's gas for eight stops.** If stopping were free, you'd take every exit and the billboards wouldn't matter. A trip ends when the road, the film or the gas runs out.
@@ -144,6 +148,7 @@ These are only tested:
 - Each button that saves anything keeps all of 300 earlier trips, and a new road keeps their unsaved moves. Three tabs that share full storage are compared with a plain model.
 - A trip outlasts a killed browser and a spell of full storage, and every screen is painted again after a reset of the graphics. The scripts in test/ do all three to a real Chromium.
 - Sending and taking up a challenge, the mirror, and friends in the album and the record, including with full or damaged storage and three tabs. Links are cut at every length, and changed at every letter. The mirror is tried with 4 and 40 friends, and the chart with 150.
+- Every screen's width in a real Chromium, at font sizes 16, 20 and 24, wherever a layout is at its narrowest.
 - The top friend's line: with ties, on older roads and one that's under way, with a second tab or full storage, and at 320 pixels wide.
 - Friends outlast a real Chromium that's killed or full, and the link is shown when it refuses to copy.
 - Links after a kill: your own, a known friend's, their second and a new friend's, with more or less lost and a slow disk. A new friend's is also tried with four tabs that open together.

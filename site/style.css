@@ -17,7 +17,10 @@
 h1, h2, h3 { font-family: var(--font-heading) }
 
 /* A friend's name is shown as it was typed. */
-bdi { white-space: pre-wrap }
+bdi { white-space: pre-wrap; overflow-wrap: break-word }
+
+/* The views are laid out in rems, which grow with the browser's font. So each gives its breakpoints
+   in ems too, and in the narrowest windows holds its largest parts to a share of the width. */
 
 /* A screen fills what the notices leave of the window. */
 body {
@@ -34,8 +37,8 @@ main { flex: 1 }
 
 .round {
   flex: none;
-  width: 2.2rem;
-  min-height: 2.2rem;
+  width: min(2.2rem, 11vw);
+  min-height: min(2.2rem, 11vw);
   padding: 0;
   border-radius: 50%;
   background: #33222bcc;

@@ -5,7 +5,7 @@ header .round { position: absolute; top: 0.7rem; left: 0.7rem; z-index: 1 }
 
 hgroup {
   position: relative;
-  padding: 1.1rem 3.4rem 0;
+  padding: 1.1rem min(3.4rem, 18vw) 0;
   text-align: center;
   text-shadow: 0 2px 6px #2a1840;
 }
@@ -32,7 +32,7 @@ hgroup p { margin: 0.3rem 0 0; color: white; font-size: clamp(0.9rem, 2vw, 1.1re
   text-align: center;
 }
 
-.races p { margin: 0; white-space: pre-wrap }
+.races p { min-width: 0; margin: 0; white-space: pre-wrap; overflow-wrap: break-word }
 
 .pages {
   display: grid;
@@ -67,7 +67,7 @@ li { margin: 0; background: white; box-shadow: 0 2px 8px #33222b33; text-align: 
   margin-bottom: 0.7rem;
 }
 
-h2 { margin: 0; font-size: 1.15rem }
+h2 { max-width: 100%; margin: 0; font-size: 1.15rem }
 .about { flex: 1; color: var(--faded-ink); font-size: 0.9rem }
 .total strong { font: 700 1.15rem var(--font-heading); white-space: nowrap }
 .yours h2, .yours strong { font-size: 1.6rem }
@@ -82,15 +82,17 @@ h2 { margin: 0; font-size: 1.15rem }
 .blank::before { aspect-ratio: 1; background: var(--ink); content: "" }
 
 .thumbnails { gap: 0.4rem }
-.thumbnails li { padding: 3px 3px 0; font-size: 0.8rem; font-weight: 700 }
+.thumbnails li { padding: 3px 3px 0; font-size: min(0.8rem, 4vw); font-weight: 700 }
 
 .actions { display: flex; flex-wrap: wrap; justify-content: center; gap: 0.6rem }
 .actions :global(button) { min-height: 2.9rem; padding-inline: 1.3rem; font-weight: 700 }
 
-@media (max-width: 800px) {
+@media (max-width: max(800px, 50em)) {
   .prints { grid-template-columns: repeat(3, minmax(0, 1fr)); gap: 0.6rem }
   .prints li { padding: 0.3rem }
-  .caption { font-size: 0.78rem }
+  .caption { font-size: min(0.78rem, 5vw) }
   .about { flex-basis: 100%; order: 1 }
   .total h2 { flex: 1 }
 }
+
+@media (width < 20em) { .prints { grid-template-columns: repeat(2, minmax(0, 1fr)) } }

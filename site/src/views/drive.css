@@ -61,7 +61,7 @@
 
 @keyframes flash { from { opacity: 1 } }
 
-@media (max-width: 900px), (max-height: 520px) {
+@media (max-width: max(900px, 56.25em)), (max-height: max(520px, 32.5em)) {
   .dashboard {
     grid-template: "card card" "film glovebox" / 1fr 1fr;
     gap: 0.6rem 1rem;
@@ -71,7 +71,7 @@
   .glovebox { gap: 0.3rem }
 }
 
-@media (max-width: 560px), (max-height: 520px) {
+@media (max-width: max(560px, 35em)), (max-height: max(520px, 32.5em)) {
   .dashboard { grid-template: "card" "film" "glovebox" / minmax(0, 1fr) }
   .exit-card { padding: 0.6rem 0.7rem }
   .news { min-height: 7.8rem }
@@ -80,7 +80,7 @@
 }
 
 /* A phone on its side has the dashboard beside the road. */
-@media (max-height: 520px) and (min-width: 600px) {
+@media (max-height: max(520px, 32.5em)) and (min-width: max(600px, 37.5em)) {
   .drive { grid-template: auto 1fr / minmax(0, 1fr) 23rem }
 
   .dashboard {

@@ -59,17 +59,17 @@ li:last-child .possible { background: var(--gold) }
 
 .choices button[aria-disabled="true"] { opacity: 0.4 }
 
-@media (max-width: 1150px) {
+@media (max-width: max(1150px, 71.875em)) {
   .clues { font-size: 0.85rem }
   .scale span { width: 1.05rem }
 }
 
-@media (max-width: 560px), (max-height: 520px) {
+@media (max-width: max(560px, 35em)), (max-height: max(520px, 32.5em)) {
   header { gap: 0.4rem }
   h2 { font-size: min(1rem, 3.9vw) }
   .clues, .to-come, .exit-number { font-size: min(0.8rem, 3.4vw) }
-  .scale { gap: 1px; font-size: 0.6rem }
+  .scale { gap: 1px; font-size: min(0.6rem, 3vw) }
   .scale span { width: min(0.9rem, 3.8vw) }
-  .rating { font-size: 1.15rem }
+  .rating { flex-wrap: wrap; row-gap: 0; font-size: min(1.15rem, 5.75vw) }
   .choices button { padding-inline: 0.3rem; font-size: min(1.05rem, 4.2vw) }
 }

@@ -12,6 +12,9 @@
   background: var(--cream);
 }
 
+/* A wide name mustn't widen the column. */
+.pitch, .start, nav { grid-template-columns: minmax(0, 1fr) }
+
 h1 {
   margin: 0 0 0.6rem;
   color: #c8402f;
@@ -65,7 +68,7 @@ nav button { margin-top: 0.3rem }
 .record li { margin: 0; padding: 0.4rem 0; border-top: 1px dashed #33222b44 }
 .record bdi { font-weight: 700 }
 
-@media (max-width: 800px) {
+@media (max-width: max(800px, 50em)) {
   .front { grid-template: minmax(14rem, 1fr) auto / minmax(0, 1fr) }
   .poster { position: relative; order: 0 }
   .pitch { gap: 1rem; padding: 1.2rem; border-top: 6px solid #1f9a98; border-right: 0 }

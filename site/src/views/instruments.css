@@ -34,7 +34,7 @@ ol, ul { margin: 0; padding: 0; list-style: none }
   border-top-left-radius: 4px;
   background: white;
   color: var(--ink);
-  font-size: 0.8rem;
+  font-size: min(0.8rem, 4vw);
   font-weight: 700;
 }
 
@@ -79,13 +79,13 @@ ol, ul { margin: 0; padding: 0; list-style: none }
 .marker.photographed { width: 10px; height: 10px; background: var(--gold) }
 .you { width: 16px; height: 16px; border: 2px solid white }
 
-@media (max-width: 900px), (max-height: 520px) {
+@media (max-width: max(900px, 56.25em)), (max-height: max(520px, 32.5em)) {
   .film { gap: 0.3rem }
   .film ol { grid-template-columns: repeat(6, 1fr); gap: 0.35rem }
 
   .notebook {
     grid-template-columns: repeat(5, 1fr);
-    font-size: 0.66rem;
+    font-size: min(0.66rem, 4vw);
     line-height: 1.2;
     text-align: center;
   }
@@ -102,15 +102,15 @@ ol, ul { margin: 0; padding: 0; list-style: none }
   .notebook small { font-size: inherit }
 }
 
-@media (max-width: 560px), (max-height: 520px) {
+@media (max-width: max(560px, 35em)), (max-height: max(520px, 32.5em)) {
   .odometer {
     flex-direction: column;
     align-items: stretch;
     gap: 0.25rem;
-    padding: 0.1rem 1rem 0.65rem;
+    padding: 0.1rem min(1rem, 5vw) 0.65rem;
   }
 
-  .mile { width: auto; font-size: 0.75rem; text-align: center; white-space: normal }
+  .mile { width: auto; font-size: min(0.75rem, 3.75vw); text-align: center; white-space: normal }
   .track { flex: none }
 }
 

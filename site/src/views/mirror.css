@@ -47,3 +47,9 @@ bdi { font-weight: 700 }
   li { grid-template-columns: auto minmax(0, 1fr) auto; gap: 0.2rem; width: 100% }
   svg { grid-row: auto; width: 1.1rem; height: 0.8rem }
 }
+
+/* With a large font on a phone, each driver's tally goes back under their name. */
+@container (max-width: 18rem) {
+  li { grid-template-columns: auto minmax(0, 1fr); row-gap: 0 }
+  svg { grid-row: span 2 }
+}
