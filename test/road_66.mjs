@@ -16,9 +16,11 @@ export async function sendChallenge(tab, name) {
   await tab.choose("Copy the link");
 }
 
-// The link of a friend with this name who drove as Ann did.
-export function linkFrom(name) {
-  const [trip, bytes] = [0x0d5d5ff6, Buffer.alloc(8)];
+// These are trips as a link has them, with two bits for each exit.
+export const [annsTrip, bosTrip] = [0x0d5d5ff6, 0xfff];
+
+export function linkFrom(name, trip = annsTrip) {
+  const bytes = Buffer.alloc(8);
   const checksum = crc32(`66 ${trip} ${name}`);
   bytes.writeUInt32BE(checksum);
   bytes.writeInt32BE(trip ^ checksum, 4);

@@ -232,3 +232,16 @@ test "an open tab forgets its friends if storage is cleared" {
   expect followers(tab) == ["Prudence"]
   expect tab.stored_keys(:unsent).map(key => key.cut('/').0) == ["logbook", "logbook.mark"]
 }
+
+test "a name with line breaks reads as one line" {
+  tab = reopen_road_66(bo)
+  tab.resize(1280, 800)
+  open_link(tab, link_from("Ann", ann))
+  open_link(tab, "/?road=66&c=knsdbbrpkgmvhvfrgcbpbpbpbpbpbpbpbpbpbpgd")
+  expect tab.texts(css(".races p")) == ["A B wins by 10 stars", "Ann wins by 10 stars"]
+  expect tab.bounding_box(css(".races")).height < 60.0
+  tab.click("Front page")
+  expect tab.texts(css(".record li"))[1] == "A B: 0 won, 0 tied, 1 lost"
+  lines = tab.bounding_boxes(css(".record li"))
+  expect lines[1].height == lines[2].height
+}
