@@ -218,6 +218,29 @@ test "nor does anything spill with the widest name for a friend" {
   expect too_narrow == []
 }
 
+// Each is a valid name that's wider than a phone, whether or not it has a place to break.
+const sprawling_names: List<Text> = [
+  "‱‱‱‱‱ ‱‱‱‱‱‱",
+  "A{"\t".repeat(10)}B",
+  "क{"ा".repeat(600)}",
+  "{"ᄀ".repeat(300)}가 Bo",
+]
+
+test "however wide a name is, it's one line high, and nothing spills" {
+  set_time_limit(4m)
+  (plan, button) =
+    each(("---P", "Take the exit"), ("PPPPPP", "Challenge a friend"), ("PPPPPP", "Front page"))
+  tab = reopen_road_66(plan)
+  store_friend(tab, each(sprawling_names), ann)
+  choose(tab, button)
+  for width in [320, 1280] {
+    tab.resize(width, 700)
+    heights = tab.bounding_boxes(css("bdi")).map(it => it.height)
+    expect heights.size >= 2 and heights.all(it => it < 27.0)
+    expect not tab.overflows_horizontally(css("html, main, .mirror ul, .mirror li, .races, .total"))
+  }
+}
+
 test "aimless clicking never breaks the page" {
   set_time_limit(3m)
   reopen_road_66(each("", "sP-PP-P--P---")).run_random_steps(40)
