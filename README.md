@@ -47,6 +47,7 @@ It's written in Stet, whose pages are experimental. It has been tried only in Ch
 ## Friends
 
 - **"Challenge a friend" asks your name, and remembers it.** A name is 1 to 12 characters once spaces at its ends are dropped. A character is what a reader would count as one, such as a flag or a letter with its accents. If the browser won't copy the link, it's shown.
+- **A name keeps to one line, and leaves the words around it alone.** A run of line breaks shows as one space, and Unicode's embeddings, overrides and isolates are left out, in the copied message too. Accents that pile beyond the line are cut off. A name that's too wide for its place ends in "…", except that the chart squeezes it and the table scrolls. The link and the saved trip keep the exact name.
 - **The link has the road, your name and your finished trip,** and needs no server. The name and the trip are a run of letters, whose length depends only on the name. That hides them from a glance, but not from someone who reads this code, and a link doesn't prove who sent it.
 - **A friend joins when you hit the road,** or at once on a road that you've begun or finished. A challenge that's cut short or changed, or isn't a finished trip within the rules, is said to be unreadable, and the road opens without it. A link that's cut before its `&c` is just a link to a road.
 - **A road keeps any number of friends, with one trip each.** They're known by their exact names, so "ann" isn't "Ann". They're listed in order of name, without regard to case or accents.
@@ -149,6 +150,7 @@ These are only tested:
 - A trip outlasts a killed browser and a spell of full storage, and every screen is painted again after a reset of the graphics. The scripts in test/ do all three to a real Chromium.
 - Sending and taking up a challenge, the mirror, and friends in the album and the record, including with full or damaged storage and three tabs. Links are cut at every length, and changed at every letter. The mirror is tried with 4 and 40 friends, and the chart with 150.
 - Every screen's width in a real Chromium, at font sizes 16, 20 and 24, wherever a layout is at its narrowest.
+- Odd names, on every screen that shows one. In a real Chromium the letters have to run forwards, and all but the name's own lines have to look as they do with "Ann". Ordinary accents aren't cut off, in the fonts that the tests' machine has.
 - The top friend's line: with ties, on older roads and one that's under way, with a second tab or full storage, and at 320 pixels wide.
 - Friends outlast a real Chromium that's killed or full, and the link is shown when it refuses to copy.
 - Links after a kill: your own, a known friend's, their second and a new friend's, with more or less lost and a slow disk. A new friend's is also tried with four tabs that open together.

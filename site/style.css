@@ -16,9 +16,6 @@
 
 h1, h2, h3 { font-family: var(--font-heading) }
 
-/* A friend's name is shown as it was typed. */
-bdi { white-space: pre-wrap; overflow-wrap: break-word }
-
 /* The views are laid out in rems, which grow with the browser's font. So each gives its breakpoints
    in ems too, and in the narrowest windows holds its largest parts to a share of the width. */
 

@@ -1,4 +1,5 @@
 // How the scripts look at a friend's name, on every screen that shows it.
+import { setTimeout as sleep } from "node:timers/promises";
 import { expectSoon, openBrowser } from "./chromium.mjs";
 import { bosTrip, linkFrom, sixPhotos } from "./road_66.mjs";
 
@@ -10,7 +11,7 @@ await tab.choose("Hit the road", ...sixPhotos.slice(0, -1));
 const underWay = await stored();
 await tab.choose("Take the photo");
 const finished = await stored();
-await tab.resize(800, 2400, 16);
+await tab.resize(800, 3000, 16);
 
 async function openWith(saved, link) {
   await tab.visit("/icon.svg");
@@ -38,7 +39,11 @@ export async function* screensWith(name) {
 
   await openWith(finished, linkFrom(name));
   await waitForOne(".races");
-  await tab.run(`document.querySelector("details").open = true`);
+
+  // The table is scrolled to the friend's column. Its scroll bar would vary with the name's width.
+  await tab.run(`document.querySelector("details").open = true;
+    document.querySelectorAll("details div").forEach((it) => (it.style.scrollbarWidth = "none"));
+    document.querySelector("thead th:last-child").scrollIntoView()`);
   yield ["the album", ".races p, .others section:nth-child(2) h2, thead th:nth-last-child(2)"];
 
   await tab.run(`document.querySelector("[aria-label='Front page']").click()`);
@@ -65,7 +70,7 @@ function coverLines(lines) {
 }
 
 // A picture of the screen with these lines, and the friend's row of the chart, blacked out.
-export async function pictureAround(lines) {
+async function pictureAround(lines) {
   await tab.run(`document.activeElement.blur(); (${coverLines})("${lines}")`);
   return tab.picture();
 }
@@ -88,11 +93,14 @@ function linesOutOfOrder(lines) {
   }).map((line) => line.innerText).join(", ");
 }
 
-const ordinary = {};
-for await (const [screen, lines] of screensWith("Ann")) {
-  const isSettled = async () => ordinary[screen] === (ordinary[screen] = await pictureAround(lines));
-  await expectSoon(`${screen}, settled`, isSettled, true);
+export async function settledPicture(lines) {
+  const picture = await pictureAround(lines);
+  await sleep(300);
+  return picture === (await pictureAround(lines)) ? picture : settledPicture(lines);
 }
+
+const ordinary = {};
+for await (const [screen, lines] of screensWith("Ann")) ordinary[screen] = await settledPicture(lines);
 
 // Apart from the lines that have the name, each screen has to look just as it does with Ann.
 export async function expectToSpoilNothing(title, name) {

@@ -236,7 +236,7 @@ test "however wide a name is, it's one line high, and nothing spills" {
   for width in [320, 1280] {
     tab.resize(width, 700)
     heights = tab.bounding_boxes(css("bdi")).map(it => it.height)
-    expect heights.size >= 2 and heights.all(it => it < 27.0)
+    expect heights.size >= 2 and heights.all(it => it <= 32.0)
     expect not tab.overflows_horizontally(css("html, main, .mirror ul, .mirror li, .races, .total"))
   }
 }

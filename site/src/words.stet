@@ -1,4 +1,5 @@
 // The sentences that the page builds from a trip.
+import unicode
 import ./rules/challenge { Name, longest_name }
 import ./rules/glimpse { Glimpse }
 import ./rules/outcome { Outcome }
@@ -110,14 +111,25 @@ pub fn headline(results: Results) -> Text {
   }
 }
 
-pub fn against(friend: Friend, yours: Trip) -> Text {
+// A name as it's shown, with a space for each run of line breaks, and nothing that could turn the
+// words after it around.
+pub fn name_text(name: Str) -> Text {
+  plain = unicode.split_where(name, sets_direction).join("")
+  unicode.split_where(plain, breaks_line).filter(line => not line.is_empty()).join(" ")
+}
+
+// These are Unicode's embeddings, overrides and isolates.
+fn sets_direction(c: Char) -> Bool { c is '\u{202a}'..='\u{202e}' | '\u{2066}'..='\u{2069}' }
+
+fn breaks_line(c: Char) -> Bool {
+  c is '\n'..='\r' | '\u{1c}'..='\u{1e}' | '\u{85}' | '\u{2028}' | '\u{2029}'
+}
+
+// The words before and after a friend's name.
+pub fn against(friend: Friend, yours: Trip) -> (Text, Text) {
   lead = yours.score() - friend.trip.score()
-  if lead > 0 { return "You beat {friend.name} by {stars_text(lead)}" }
-  if lead == 0 {
-    "A dead heat with {friend.name}"
-  } else {
-    "{friend.name} wins by {stars_text(-lead)}"
-  }
+  if lead > 0 { return ("You beat ", " by {stars_text(lead)}") }
+  if lead == 0 { ("A dead heat with ", "") } else { ("", " wins by {stars_text(-lead)}") }
 }
 
 // The one thing about this trip that's most worth remarking on.

@@ -85,8 +85,18 @@ fn warning_after(moves: [Move]) -> Text {
 test "a friend's line says who won, and by how much" {
   lines = ["--P-PPP-PP", "-PP-PPP--P", "PP-PPP---P"].map(plan => {
     results = Results(deal(66), moves_of("-PP-PPP--P"), challenges: [challenge_by("Bo", plan)])
-    against(results.friends[0], results.yours)
+    (before, after) = against(results.friends[0], results.yours)
+    "{before}Bo{after}"
   })
 
   expect lines == ["Bo wins by 1 star", "A dead heat with Bo", "You beat Bo by 2 stars"]
+}
+
+test "a name is shown as it was typed, but for its line breaks and changes of direction" {
+  for name in ["Zoë", "Nguye\u{302}\u{303}n", "דן", "A  B", "👩\u{200d}🚀", "\u{200b}"] {
+    expect name_text(name) == name
+  }
+
+  expect ["A\n\n\nB", "A\r\nB", "A\u{2028}\u{202e}\nB"].all(name => name_text(name) == "A B")
+  expect name_text("\u{2069}\u{202e}Eve") == "Eve"
 }

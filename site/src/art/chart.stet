@@ -18,9 +18,8 @@ pub fn draw(pen: Pen, width: F64, recaps: [Recap], friends: List<Text>) {
   pen.clear_rect(0, 0, width, height(friends.size))
   column = (width - label_width) / F64(recaps.size)
   names: List<Text> = ["Exit", "You", "Prudence"] + friends + ["Trucker"]
-  room = label_width - 6.0
   for row, name in names {
-    write(pen, name, ink, "bold 12px {sign_font}", room / 2.0, row_middle(row), room: room)
+    draw_label(pen, name, row)
     if row > 0 {
       box(pen, "#33222b22", label_width, row_middle(row) - 1.0, width - label_width, 2)
     }
@@ -45,6 +44,17 @@ pub fn draw(pen: Pen, width: F64, recaps: [Recap], friends: List<Text>) {
 fn level_of(stars: Int) -> F64 { baseline - F64(stars) * star_height }
 
 fn row_middle(row: Int) -> F64 { baseline + 14.0 + F64(row) * row_height }
+
+// It's clipped to its row, since a letter can have any number of accents.
+fn draw_label(pen: Pen, name: Str, row: Int) {
+  room = label_width - 6.0
+  pen.save()
+  pen.begin_path()
+  pen.rect(0, row_middle(row) - row_height / 2.0, label_width, row_height)
+  pen.clip(:nonzero)
+  write(pen, name, ink, "bold 12px {sign_font}", room / 2.0, row_middle(row), room: room)
+  pen.restore()
+}
 
 fn draw_column(pen: Pen, column: F64, recap: Recap) {
   bar = min(column * 0.72, 40.0)

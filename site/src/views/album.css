@@ -25,14 +25,14 @@ hgroup p { margin: 0.3rem 0 0; color: white; font-size: clamp(0.9rem, 2vw, 1.1re
   flex-wrap: wrap;
   justify-content: center;
   gap: 0.2rem 2.5rem;
-  padding: 0.6rem 1.2rem;
+  padding: 0.35rem 1.2rem;
   background: var(--ink);
   color: var(--cream);
   font: 700 clamp(1rem, 2.2vw, 1.25rem) var(--font-heading);
   text-align: center;
 }
 
-.races p { min-width: 0; margin: 0; white-space: pre-wrap; overflow-wrap: break-word }
+.races p { min-width: 0; margin: 0 }
 
 .pages {
   display: grid;
@@ -68,6 +68,7 @@ li { margin: 0; background: white; box-shadow: 0 2px 8px #33222b33; text-align: 
 }
 
 h2 { max-width: 100%; margin: 0; font-size: 1.15rem }
+.others h2 { line-height: 1.6 }
 .about { flex: 1; color: var(--faded-ink); font-size: 0.9rem }
 .total strong { font: 700 1.15rem var(--font-heading); white-space: nowrap }
 .yours h2, .yours strong { font-size: 1.6rem }

@@ -8,6 +8,7 @@ import ../rules/road { Road, RoadNumber, mile_of }
 import ../rules/trip { Trip }
 import ../travels
 import ../words { stars_text }
+import ./driver_name { DriverName }
 import ./sharing { Sharing }
 import ./snapshot { Snapshot }
 import ./whole_road { WholeRoad }
@@ -28,27 +29,32 @@ pub view Album(number: RoadNumber, results: Results) {
     </header>
     if not results.friends.is_empty() {
       <div class="races">
-        for friend in results.friends { <p>{words.against(friend, results.yours)}</p> }
+        for friend in results.friends {
+          (before, after) = words.against(friend, results.yours)
+          <p>{before}<DriverName name={friend.name}/>{after}</p>
+        }
       </div>
     }
     <div class="pages">
       <section class="yours">
-        <Total name="Your album" about="Road {number}" trip={results.yours}/>
+        <Total about="Road {number}" trip={results.yours}>"Your album"</Total>
         <Prints road={results.road} trip={results.yours}/>
       </section>
       <div class="others">
         <section>
-          <Total name="Aunt Prudence" about="Saw only what you could see" trip={results.rivals}/>
+          <Total about="Saw only what you could see" trip={results.rivals}>"Aunt Prudence"</Total>
           <Thumbnails road={results.road} trip={results.rivals}/>
         </section>
         for friend in results.friends {
           <section>
-            <Total name={friend.name} about="Challenged you" trip={friend.trip}/>
+            <Total about="Challenged you" trip={friend.trip}>
+              <DriverName name={friend.name}/>
+            </Total>
             <Thumbnails road={results.road} trip={friend.trip}/>
           </section>
         }
         <section>
-          <Total name="The Old Trucker" about="Knew the whole road" trip={results.truckers}/>
+          <Total about="Knew the whole road" trip={results.truckers}>"The Old Trucker"</Total>
           <Thumbnails road={results.road} trip={results.truckers}/>
         </section>
       </div>
@@ -65,9 +71,9 @@ pub view Album(number: RoadNumber, results: Results) {
   </main>
 }
 
-view Total(name: Str, about: Str, trip: Trip) {
+view Total(about: Str, trip: Trip, children: view()) {
   <div class="total">
-    <h2><bdi>{name}</bdi></h2>
+    <h2>children()</h2>
     <span class="about">{about}</span>
     <strong>{stars_text(trip.score())}</strong>
   </div>

@@ -60,13 +60,13 @@ nav a {
 }
 
 .first-line { display: flex; justify-content: space-between; gap: 1rem }
-nav small { display: block; color: inherit; font-size: 0.8rem; overflow-wrap: anywhere }
+nav small { display: block; color: inherit; font-size: 0.8rem }
 nav a:hover { color: #c8402f }
 nav button { margin-top: 0.3rem }
 
 .record ul { margin: 0; padding: 0; font-size: 0.92rem; list-style: none }
 .record li { margin: 0; padding: 0.4rem 0; border-top: 1px dashed #33222b44 }
-.record bdi { font-weight: 700 }
+.record :global(bdi) { font-weight: 700 }
 
 @media (max-width: max(800px, 50em)) {
   .front { grid-template: minmax(14rem, 1fr) auto / minmax(0, 1fr) }

@@ -10,6 +10,7 @@ import ../rules/top_friends { TopFriends }
 import ../rules/trip { exposures, most_stops }
 import ../travels
 import ../words
+import ./driver_name { DriverName }
 import ./windshield { Windshield }
 
 const trips_at_first = 4
@@ -73,7 +74,9 @@ view Start() {
   <div class="start">
     if travels.road_number is some(number) {
       if friends.challenge is some(friend) {
-        <p class="challenger"><bdi>{friend.name}</bdi> " has challenged you on road {number}."</p>
+        <p class="challenger">
+          <DriverName name={friend.name}/> " has challenged you on road {number}."
+        </p>
       }
       <button class="primary" autofocus={@takes_focus} on.click={travels.set_out(number)}>
         "Hit the road"
@@ -132,13 +135,12 @@ fn summary(number: RoadNumber) -> Text {
   "{words.stars_text(driven.score())} to Prudence's {rival.drive(deal(number)).score()}"
 }
 
-// Each name is isolated, so that one that's written right to left can't reorder the sentence.
 view TopFriendsLine(top: TopFriends) {
   <small>
     if top.names.size == 1 { "Top friend: " } else { "Top friends: " }
-    <bdi>{top.names[0]}</bdi>
+    <DriverName name={top.names[0]}/>
     if top.names.size == 2 {
-      " and " <bdi>{top.names[1]}</bdi>
+      " and " <DriverName name={top.names[1]}/>
     } else if top.names.size > 2 {
       " and {(top.names.size - 1).with_commas()} others"
     }
@@ -163,5 +165,5 @@ view Records() {
 }
 
 view RecordLine(name: Str, record: Record) {
-  <li><bdi>{name}</bdi> ": {words.record_text(record)}"</li>
+  <li><DriverName name={name}/> ": {words.record_text(record)}"</li>
 }

@@ -30,9 +30,9 @@ li {
 
 svg { grid-row: span 2; align-self: center; width: 2.1rem; height: 1.5rem }
 .who { overflow: hidden; overflow-wrap: anywhere }
-bdi { font-weight: 700 }
+.who :global(bdi) { font-weight: 700; line-height: inherit }
 
-/* Where three don't fit side by side, each driver gets one line, or two for a long name. */
+/* Where three don't fit side by side, each driver gets one line, or two with a long name. */
 @container (max-width: 47rem) {
   ul {
     gap: 0;
@@ -44,12 +44,18 @@ bdi { font-weight: 700 }
     line-height: 1rem;
   }
 
-  li { grid-template-columns: auto minmax(0, 1fr) auto; gap: 0.2rem; width: 100% }
+  li {
+    --widest-name: min(16em, 55cqw);
+    grid-template-columns: auto minmax(min-content, 1fr) auto;
+    gap: 0.2rem;
+    width: 100%;
+  }
+
   svg { grid-row: auto; width: 1.1rem; height: 0.8rem }
 }
 
 /* With a large font on a phone, each driver's tally goes back under their name. */
 @container (max-width: 18rem) {
-  li { grid-template-columns: auto minmax(0, 1fr); row-gap: 0 }
+  li { --widest-name: 100%; grid-template-columns: auto minmax(0, 1fr); row-gap: 0 }
   svg { grid-row: span 2 }
 }

@@ -5,6 +5,7 @@ import ../rules/rival
 import ../rules/road { Road }
 import ../rules/trip { Trip }
 import ../words
+import ./driver_name { DriverName }
 
 pub view Mirror(road: Road, yours: Trip, friends: List<Challenge>) {
   live rivals = rival.drive(road)
@@ -24,7 +25,7 @@ pub view Mirror(road: Road, yours: Trip, friends: List<Challenge>) {
 view Follower(name: Str, place: Int, seen: Glimpse) {
   <li>
     <LittleCar place={place}/>
-    <span class="who"><bdi>{name}</bdi>{words.deed(seen.latest)}</span>
+    <span class="who"><DriverName name={name}/>{words.deed(seen.latest)}</span>
     <span class="tally">"{words.photos_text(seen.film)} left · {words.stars_so_far(seen)}"</span>
   </li>
 }

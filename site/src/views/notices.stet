@@ -3,6 +3,7 @@
 import ../friends
 import ../travels
 import ../words
+import ./driver_name { DriverName }
 
 pub view Notices() {
   if words.loss_text(travels.loss) is some(text) { <p role="alert">{text}</p> }
@@ -11,7 +12,9 @@ pub view Notices() {
     <p role="alert">"That challenge couldn't be read. Ask your friend to send the whole link."</p>
   }
   if friends.is_overruled and friends.challenge is some(later) {
-    <p role="alert">"{later.name}'s first trip stands. This link has a different one."</p>
+    <p role="alert">
+      <DriverName name={later.name}/> "'s first trip stands. This link has a different one."
+    </p>
   }
   if travels.has_unsaved_moves or friends.has_unsaved_trips {
     <p role="alert">

@@ -49,7 +49,7 @@ view ChallengeForm(number: RoadNumber, yours: Trip, on.close) {
     sent = challenge_from(number, name, yours) else panic("an album's trip is over")
     link = "{window.location.origin}{address_of(sent)}"
     if await Clipboard.write(
-      "{name} challenges you in Six Photos Left. Drive the same road: {link}"
+      "{words.name_text(name)} challenges you in Six Photos Left. Drive the same road: {link}"
     ) {
       toasts.show("Copied. Your friend will race you down the same road.", kind: :success)
       await on.close()

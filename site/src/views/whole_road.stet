@@ -7,11 +7,11 @@ import ../art/drawing { sharp_pen }
 import ../rules/cards { Owner }
 import ../rules/hindsight { Recap, recaps }
 import ../rules/results { Results }
-import ../words { habit_text }
+import ../words { habit_text, name_text }
 
 pub view WholeRoad(results: Results) {
   live exits = recaps(results)
-  live names: List<Text> = results.friends.map(friend => friend.name)
+  live names: List<Text> = results.friends.map(friend => name_text(friend.name))
 
   fn keep_painted(canvas: HTMLCanvasElement) {
     paint(canvas, @exits, @names)
