@@ -65,7 +65,7 @@ li:last-child .possible { background: var(--gold) }
 }
 
 @media (max-width: max(560px, 35em)), (max-height: max(520px, 32.5em)) {
-  header { gap: 0.4rem }
+  header { gap: min(0.4rem, 2vw) }
   h2 { font-size: min(1rem, 3.9vw) }
   .clues, .to-come, .exit-number { font-size: min(0.8rem, 3.4vw) }
   .scale { gap: 1px; font-size: min(0.6rem, 3vw) }
