@@ -11,17 +11,14 @@ Use the two buttons, or the ← and → keys. `?` shows the rules. At the end yo
 
 It's written in Stet, whose pages are experimental. It has been tried only in Chromium.
 
-## Open questions
-
-- **Should a road that's under way say anything about its friends in the list of trips?** The ticket asks for the top friend on every road that has one. But who's top, and with how many stars, can depend on the road ahead and on attractions that you passed, which a rule below forbids showing. So the line waits until your trip is over. Their names alone would give nothing away.
-
 ## What must always hold
 
-- A saved trip that can be read is never lost or turned back, whatever happens to another entry or in another tab.
+- A saved trip that can be read is never lost or turned back, whatever happens to another entry or in another tab. The one exception is a tab of the oldest version, as "Roads and trips" says.
 - What you've deleted stays deleted, and never displaces a trip begun since.
 - A kill loses no trip or friend that was saved two seconds earlier, and makes up none.
 - While an undriven road can be won, every road that the game picks can be.
 - Every road keeps its attractions, clues and scores, so a link or a saved trip always opens on the same road.
+- Every trip and friend that's been saved, and every link that's been sent, opens as it did.
 - Until your trip is over, nothing shown about another driver depends on the exit that you're at or a later one, or gives the rating of an attraction that you didn't stop at. The one exception is the notice that a friend's first trip stands.
 - A friend's score is what their trip earns by your rules, so it's never above the Old Trucker's.
 - No link ever changes a move of yours.
@@ -32,13 +29,15 @@ It's written in Stet, whose pages are experimental. It has been tried only in Ch
 
 - **The game picks roads that can be won.** That's an undriven road where the Old Trucker outscores Aunt Prudence, or any undriven road if none of those is left. A link opens any road, including the 20,999 of the 99,999 where she can only be tied. Once every road has been begun, the front page says so, and no new one is offered.
 - **The dashboard and Aunt Prudence don't use earlier billboards,** or that no two owners share a habit. That's a careful player's edge, and the rules dialog says so.
-- **The front page lists the four trips that were begun last.** While there are more, "Older trips" lists up to twenty more with each press, newest first.
+- **The front page lists the four trips that were begun last.** While there are more, "Older trips" lists up to twenty more with each press, newest first. Coming Back to it lists four again.
 - **A damaged entry in the logbook costs only its own trip.** The page says how many were lost, or that earlier trips couldn't be read if the text as a whole is unreadable, until the logbook is next saved.
   - A lost road can be driven afresh, though the player may remember it.
-  - Text that isn't JSON, such as one that was cut short, is unreadable as a whole.
+  - Text that isn't JSON, such as one that was cut short, is unreadable as a whole, even where some of its entries are intact.
   - Damaged text is copied to "logbook.unread" before it's replaced, though the page can't bring it back.
   - Of two entries for one road, the first stands unless the second carries on from it. The other counts as lost.
 - **The game plays on when storage is full,** and warns above the screen that a reload will lose the latest moves. Once there's room, the next move saves them all, and keeps what other tabs have saved. If two tabs moved on the same road, the trip that was saved stands, even if their moves agree as far as it goes. A failure to save the choice of sound gets no warning.
+- **If two tabs save within a few milliseconds, one's move may be written over.** That tab then warns, which is taken to be enough, and its next move saves both.
+- **Moves in a tab that's been left open from the oldest version may be lost.** That version kept the logbook elsewhere, which is read only until this one has saved.
 - **An open tab remembers its trips.** If they're damaged or written over in storage, its next move saves them again.
 - **Deleting the browser's data makes every tab forget its trips and friends,** even one that sleeps until another has begun a new trip. Each new logbook is saved beside a random mark, and a tab takes the data as deleted once the logbook or a mark that it has seen is gone. A logbook from an earlier version has no mark, and counts as deleted once a marked one takes its place.
   - So damage that removes the logbook or its mark counts as deletion. The tab then keeps just what's in storage, and drops its unsaved moves and friends without a warning.
@@ -49,22 +48,25 @@ It's written in Stet, whose pages are experimental. It has been tried only in Ch
 - **"Challenge a friend" asks your name, and remembers it.** A name is 1 to 12 characters once spaces at its ends are dropped. A character is what a reader would count as one, such as a flag or a letter with its accents. If the browser won't copy the link, it's shown.
 - **A name keeps to one line, and leaves the words around it alone.** A run of line breaks shows as one space, and Unicode's embeddings, overrides and isolates are left out, in the copied message too. Accents that pile beyond the line are cut off. A name that's too wide for its place ends in "…", except that the chart squeezes it and the table scrolls. The link and the saved trip keep the exact name.
 - **The link has the road, your name and your finished trip,** and needs no server. The name and the trip are a run of letters, whose length depends only on the name. That hides them from a glance, but not from someone who reads this code, and a link doesn't prove who sent it.
-- **A friend joins when you hit the road,** or at once on a road that you've begun or finished. A challenge that's cut short or changed, or isn't a finished trip within the rules, is said to be unreadable, and the road opens without it. A link that's cut before its `&c` is just a link to a road.
-- **A road keeps any number of friends, with one trip each.** They're known by their exact names, so "ann" isn't "Ann". They're listed in order of name, without regard to case or accents.
+- **A friend joins when you hit the road,** or at once on a road that you've begun or finished. On an undriven road, only the link that's open when you hit the road joins. A challenge that's cut short or changed, or isn't a finished trip within the rules, is said to be unreadable, and the road opens without it. A link that's cut before its `&c` is just a link to a road.
+- **A road keeps any number of friends, with one trip each.** They're known by their exact names, so "ann" isn't "Ann", and names may look alike, look blank or be "Prudence". They're listed in order of name, without regard to case or accents. No friend can be removed.
   - A link does the same after the browser was killed as after a normal quit.
   - The first trip stands, and if a later link differs, the page says so until your next move. It's been decided that it does so at once, even mid-trip when the two differ only on the road ahead. It never says where they differ.
-  - A link with your own trip and the name that you last sent a challenge under adds nobody. It's been decided that only that latest name is your own. So if you change it and then open one of your older links, the old name joins as a friend, and no friend can be removed.
+  - A link with your own trip and the name that you last sent a challenge under adds nobody. It's been decided that only that latest name is your own. So if you change it and then open one of your older links, the old name joins as a friend.
   - Once a friend's trip is saved, the address becomes the road's plain one.
-- **Friends' trips are saved as safely as yours.** Full storage raises the same warning, and the next move saves them. If two tabs took different trips for one friend, the one that was saved stands. An open tab remembers them as it does yours. A failure to save your name gets no warning.
+- **Friends' trips are saved as safely as yours.** Full storage raises the same warning, and the next move saves them. If two tabs took different trips for one friend, the one that was saved stands. An open tab remembers them as it does yours. A failure to save your name gets no warning, so your own link can then add you as a friend.
 - **Damage to a friend's trip costs no other trip,** and damage to yours costs no friend's. The page says how many were damaged, until your next move. A move or a new friend copies each to "logbook.unread" and removes it, so a reload after that doesn't say it again. The friend's link brings the trip back.
 - **The rear-view mirror shows Prudence and then each friend,** as they were when they'd left the exit that you last left. It gives what they did there, their photos left, and their stars at attractions where you stopped too. Their other photos are counted as unseen. It has room of its own above the road, and scrolls if there are too many drivers to fit. A car's color goes by its place in the list. The dashboard's clues take nothing from it.
 - **The album has each friend between Prudence and the Trucker,** with photos, a total, a row in the chart and a column in the table. Each gets a line under the headline. The table can't be sorted by a friend's column. The headline and the postcard leave friends out.
-- **Each finished road in the list of trips names its top friend,** on a second, smaller line of its link, whether or not they beat you. Two who tie are both named. Of three or more, the first in order of name is named, and the others are counted. Prudence and the Trucker aren't friends, and a road with no friends, or one that's under way, has no such line. It keeps up with other tabs.
+- **Each finished road in the list of trips names its top friend,** on a second, smaller line of its link, whether or not they beat you. Two who tie are both named. Of three or more, the first in order of name is named, and the others are counted. Prudence and the Trucker aren't friends, and a road with no friends has no such line. It keeps up with other tabs.
+- **A road that's under way names no friends in the list,** since who's top can depend on the road ahead.
 - **The front page gives your record** against Prudence, and against each friend over the roads that you share. Only trips that you've finished count, each once, and anyone with nothing counted is left out. Equal scores are a tie, even for a perfect album.
 
 ## The screens
 
 - **No screen runs off either side,** from 320 pixels wide, with the browser's font at any size from 16 to 24. A larger font gets the layout of a smaller window. The album's table scrolls sideways within itself.
+- **The odometer may overlap an attraction,** as on a small phone.
+- **High-contrast themes aren't catered for.**
 
 ## Choices that the brief left open
 
@@ -98,13 +100,13 @@ These are proved for every road and every sequence of moves, apart from the part
 | A challenge is a finished trip within the rules, and a link is read only if it's exactly the one for such a trip on that road. Both are checked on every call. That every finished trip makes a link that reads back is only tested. | `Challenge`, `challenge_from`, `read_code` |
 | A friend's trip in the album is driven again by your rules, and its score is never above the Old Trucker's. | `Results`, `Results.new`, `Challenge.trip` |
 | A friend joins unless that name already has a trip on the road, or the challenge is your own. Joining changes no other friend's trip. Knowing which challenge is your own is only tested. | `Roster`, `Roster.join`, `Roster.overrules` |
-| When a tab catches up with storage, it gets every friend's trip that's saved, and keeps its other friends. A road lists just its own friends. Their order is only tested. | `Roster.catch_up`, `Roster.on_road` |
+| When a tab catches up with storage that hasn't been cleared, it gets every friend's trip that's saved, and keeps its other friends. A road lists just its own friends. Their order is only tested. | `Roster.catch_up`, `Roster.on_road` |
 | A friend's entry reads back as it was saved. Whatever else is damaged, each friend whose entry can be read stays on their road, and each other entry is listed as damaged. That each is then given the trip in their entry is only tested. | `text_of`, `read_entries` |
 | Your record counts wins, ties and losses on the roads that you've finished. Against Prudence that's all of them, and against a friend it's those that you share. Anyone with nothing counted is left out. | `record_against_rival`, `records_against` |
 | A road with friends has a top friend once your trip on it is over, and not before. It's the friend with the most stars in the album, or all who tie for that, in the album's order and with the album's score. The line's wording is only tested. | `top_friends` |
 | The road that's picked is undriven, and one is picked unless all have been begun. If the Old Trucker outscores the rival on any undriven road, he does on the one that's picked. That both buttons use this pick is only tested. | `pick_road`, `can_be_won`, `trucker.score` |
 | A new road starts with no moves. Recording a move only adds it to the end of its own road's list. | `Logbook`, `Logbook.begin`, `Logbook.record` |
-| When a tab catches up with storage, it gets every saved trip in full. If another tab has saved a move on a road, that trip stands, and this tab's unsaved moves there are dropped. On every other road it keeps its own moves. | `Journal`, `Journal.catch_up` |
+| When a tab catches up with storage that hasn't been cleared, it gets every saved trip in full. If another tab has saved a move on a road, that trip stands, and this tab's unsaved moves there are dropped. On every other road it keeps its own moves. | `Journal`, `Journal.catch_up` |
 | A logbook that the page has saved reads back as it was. In a damaged one, each road with a readable entry keeps the moves of one such entry. Finding those entries, choosing between two for one road, counting the lost ones and reading an earlier version's logbook are only tested. | `read`, `book_of` |
 | Adding moves to a saved trip keeps every photo and stop so far, never goes back, and gains nothing at an exit that was passed. | `replay`, `more_moves_never_go_back`, `growing_never_turns_back` |
 
@@ -120,7 +122,7 @@ These are proved in site/src/travels.stet and friends.stet, and rest on the same
 
 | Rule | Where |
 |-|-|
-| A save keeps, in full, every trip that it has just read from the logbook, and leaves the logbook alone if it finds that it has changed since. Copying damaged text aside never writes over the logbook. | `save`, `set_aside` |
+| A save keeps, in full, every trip that it has just read from the logbook, and leaves the logbook alone if it finds that it has changed since. Copying damaged text aside never writes over the logbook, and marking a new logbook writes only marks. | `save`, `set_aside`, `mark_new_logbook` |
 | Saving a friend's trip only fills that friend's own key, while it's empty. An entry is removed only after it was found unreadable. That a copy of it is kept, and that nothing else is removed with it, are only tested. | `add_entry`, `remove_if_damaged` |
 
 The compiler also checks these:
@@ -135,7 +137,7 @@ No proof says what a view shows or which pixels get painted, or that the page pa
 
 The proofs also take storage as the page finds it:
 
-- A browser has no lock on its storage, so if two tabs save within a few milliseconds, one's move may be written over. That tab then warns, and its next move saves both.
+- A browser has no lock on its storage, so if two tabs save within a few milliseconds, no proof stops one from writing over the other.
 - What a killed browser lost comes back a moment after the page opens, and a link waits for that. The page knows that moment because Stet reads a file only after it, which Stet doesn't promise, so a script tests it.
 
 These are only tested:
@@ -165,7 +167,7 @@ The artwork and the placing of text on the canvases were checked only by eye. Th
 | rules/ | The deck, a trip, the two other drivers, the pick of a new road, and the logbook with how it's read and merged. Also the mirror's glimpses, challenges and their links, the roster of friends, a road's top friends and the record. It has no vars or views. |
 | art/ | Everything that's drawn on a canvas. There are no picture files, apart from the tab's icon. |
 | views/ | The front page, the drive, the album and the notices above them. |
-| travels.stet, friends.stet | Saving your trips and your friends', and the address. |
+| travels.stet, friends.stet | Saving your trips and your friends', noticing a deletion, waiting out a kill, and the address. |
 | words.stet, sound.stet | The sentences, and the tones. |
 
 The page uses Stet's look, icons, dialog, shortcuts, toasts and extra/data_table. The warning about saving isn't a toast or Stet's own notice, since those float over the choices. The chart is drawn by hand, since this copy of Stet has no part for charts. The mirror and the record are short lists of sentences with nothing to sort, so they aren't data tables, and each driver has a car in place of Stet's avatar.
