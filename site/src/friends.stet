@@ -62,6 +62,7 @@ action take_up_once_recovered(friend: Challenge) {
 
   await until travels.has_recovered
   travels.look_again()
+  @naming.read_again()
   if travels.book.roads.has(friend.road) { take_up(friend) }
 }
 
