@@ -126,7 +126,7 @@ async function openTab(send) {
       await send("Browser.crashGpuProcess");
       await expectSoon("the canvases are restored", () => run("isBack"), true);
     },
-    // On each later visit, the page waits this much longer for its first database, as on a slow disk.
+    // On each later visit, the first database opens this much later, as on a slow disk.
     async slowDown(ms) {
       await tell("Page.enable");
       await tell("Page.addScriptToEvaluateOnNewDocument", {

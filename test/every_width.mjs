@@ -18,7 +18,8 @@ function namedWidths(fontSize) {
 async function expectAlwaysToFit(screen, heights = [950]) {
   for (const fontSize of [16, 20, 24]) {
     const named = await tab.run(`(${namedWidths})(${fontSize})`);
-    for (const width of new Set([320, 390, ...named.map((it) => it + 1)].filter((it) => it >= 320))) {
+    const widths = [320, 390, ...named.map((it) => it + 1)].filter((it) => it >= 320);
+    for (const width of new Set(widths)) {
       for (const height of heights) await expectToFit(tab, screen, width, height, fontSize);
     }
   }

@@ -1,6 +1,6 @@
 #!/usr/bin/env node
-// A kill takes localStorage back to some earlier time, and the page gets the rest back a moment after
-// it opens. Whichever time that is, every kind of link has to do what it does with nothing lost.
+// A kill takes localStorage back to some earlier time, and the page gets the rest back a moment
+// after it opens. Whichever time that is, each kind of link has to do as it does with nothing lost.
 import { setTimeout as sleep } from "node:timers/promises";
 import { expectSoon, openBrowser } from "./chromium.mjs";
 import { fromAnn, fromCy, linkFrom, sendChallenge, sixPhotos } from "./road_66.mjs";

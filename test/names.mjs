@@ -51,7 +51,7 @@ export async function* screensWith(name) {
   yield ["the front page", "nav small, .record li:last-child"];
 }
 
-// This runs in the page. It leaves out the scenery, and the table's rows, which a name's width moves.
+// This runs in the page. It hides the scenery, and the table's rows, which a name's width moves.
 function coverLines(lines) {
   for (const it of document.querySelectorAll(".windshield, .snapshot, tbody, .cover")) {
     it.style.visibility = "hidden";
@@ -100,13 +100,16 @@ export async function settledPicture(lines) {
 }
 
 const ordinary = {};
-for await (const [screen, lines] of screensWith("Ann")) ordinary[screen] = await settledPicture(lines);
+for await (const [screen, lines] of screensWith("Ann")) {
+  ordinary[screen] = await settledPicture(lines);
+}
 
 // Apart from the lines that have the name, each screen has to look just as it does with Ann.
 export async function expectToSpoilNothing(title, name) {
   for await (const [screen, lines] of screensWith(name)) {
     const backwards = () => tab.run(`(${linesOutOfOrder})("${lines}")`);
     await expectSoon(`what reads backwards in ${screen}, with ${title}`, backwards, "");
-    await expectSoon(`the rest of ${screen}, with ${title}`, () => pictureAround(lines), ordinary[screen]);
+    const rest = () => pictureAround(lines);
+    await expectSoon(`the rest of ${screen}, with ${title}`, rest, ordinary[screen]);
   }
 }

@@ -1,5 +1,5 @@
 #!/usr/bin/env node
-// Wherever a friend's name is shown, it keeps to its own line, and leaves the words around it alone.
+// Wherever a friend's name is shown, it keeps to its line, and leaves the words around it alone.
 import { expectToSpoilNothing, tab } from "./names.mjs";
 
 const manyAccents = String.fromCodePoint(...Array.from({ length: 20 }, (_, it) => 0x300 + it));

@@ -72,7 +72,11 @@
 }
 
 @media (max-width: max(560px, 35em)), (max-height: max(520px, 32.5em)) {
-  .dashboard { grid-template: "card" "film" "glovebox" / minmax(0, 1fr); padding: min(0.6rem, 3vw) }
+  .dashboard {
+    grid-template: "card" "film" "glovebox" / minmax(0, 1fr);
+    padding: min(0.6rem, 3vw);
+  }
+
   .exit-card { padding: 0.6rem min(0.7rem, 3.5vw) }
   .news { min-height: 7.8rem }
   .warning-light { padding-inline: 0.5rem; font-size: 0.7rem }
