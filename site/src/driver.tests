@@ -30,6 +30,14 @@ pub const ann = "s-PPPP---P---P"
 pub const bo = "PPPPPP"
 pub const cy = "---Ps-P-PP---PP"
 
+// These links have been sent, so they're written out. Ann has 50 stars, and Flo a perfect 53. Bo,
+// Cy and Di photographed the first six exits, for 40.
+pub const from_ann = "/?road=66&c=dbqsvkmfdstbpmkhgcjtjt"
+pub const from_bo = "/?road=66&c=fjpkbddcfjpkbsstgdjv"
+pub const from_cy = "/?road=66&c=sqjmmjfcsqjmmnrtgfkn"
+pub const from_di = "/?road=66&c=mnntbbndmnntbvjsggjn"
+pub const from_flo = "/?road=66&c=mttdvsjnqfqvpdqrgjjrjv"
+
 // Without motion, the car gets everywhere in a second, and few frames are painted.
 pub fn open_still(address: Str, browser: Str = "tab") -> BrowserTab {
   tab = open_blank_tab(browser: browser)
@@ -60,6 +68,14 @@ pub fn play(tab: BrowserTab, plan: Str) {
       choose(tab, if step == 'P' { "Take the photo" } else { "Save the film" })
     }
   }
+}
+
+// Plays this plan in a new browser, and waits for the car to get there.
+pub fn drive_road_66(plan: Str) -> BrowserTab {
+  tab = start_road_66()
+  play(tab, plan)
+  wait(2s)
+  tab
 }
 
 pub fn moves_of(plan: Str) -> List<Move> {

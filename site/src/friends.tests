@@ -1,7 +1,7 @@
 import test_tabs { BrowserTab, css, role, wait }
 import ./driver {
-  ann, bo, choose, followers, link_from, logbook_of, mirror_of, open_link, open_still, play,
-  reopen_road, reopen_road_66, send_challenge,
+  ann, bo, choose, drive_road_66, from_ann, from_bo, from_cy, from_di, followers, link_from,
+  logbook_of, mirror_of, open_link, open_still, play, reopen_road, reopen_road_66, send_challenge,
 }
 
 with test_tabs
@@ -244,4 +244,36 @@ test "a name with line breaks reads as one line" {
   expect tab.texts(css(".record li"))[1] == "A B: 0 won, 0 tied, 1 lost"
   lines = tab.bounding_boxes(css(".record li"))
   expect lines[1].height == lines[2].height
+}
+
+test "only the name that you last sent a challenge under is your own" {
+  set_time_limit(2m)
+  tab = drive_road_66("PPPPPP")
+  expect [send_challenge(tab, "Cy"), send_challenge(tab, "Di")] == [from_cy, from_di]
+  open_link(tab, from_di)
+  expect tab.is_visible("Your album") and tab.texts(css(".races p")) == []
+  expect tab.count(role(:alert)) == 0
+  open_link(tab, from_cy)
+  expect tab.texts(css(".races p")) == ["A dead heat with Cy"] and tab.count(role(:alert)) == 0
+}
+
+test "on an undriven road, only the link that's open when you hit the road joins" {
+  tab = open_still(from_ann)
+  wait(2s)
+  open_link(tab, from_bo)
+  choose(tab, "Hit the road")
+  expect followers(tab) == ["Prudence", "Bo"]
+  tab.reload()
+  wait(2s)
+  expect followers(tab) == ["Prudence", "Bo"]
+}
+
+test "a name that couldn't be saved gets no warning, so your own link then adds you" {
+  set_time_limit(2m)
+  tab = drive_road_66("PPPPPP")
+  tab.set_storage_full(true)
+  expect send_challenge(tab, "Cy") == from_cy and tab.count(role(:alert)) == 0
+  tab.set_storage_full(false)
+  open_link(tab, from_cy)
+  expect tab.texts(css(".races p")) == ["A dead heat with Cy"]
 }

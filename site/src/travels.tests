@@ -1,6 +1,7 @@
 import test_tabs { BrowserTab, css, role, wait }
 import ./driver {
-  ann, choose, logbook_of, open_still, play, reopen_road_66, start_road_66, store_friend,
+  ann, choose, drive_road_66, logbook_of, open_still, play, reopen_road_66, start_road_66,
+  store_friend,
 }
 import ./rules/reading { spoiled }
 
@@ -263,4 +264,20 @@ test "a move on a deleted trip is dropped, and the screen shows what has been sa
   expect tab.stored(:unsent, "logbook") == logbook_of([(road, plan)])
   expect not has_friends_saved(tab) and tab.count(role(:alert)) == 0
   expect tab.texts(css(".exit-number, .film h3, .notebook strong, .start p")).join(", ") == shown
+}
+
+test "losing only the logbook's mark counts as deletion, so unsaved moves go without a warning" {
+  tab = drive_road_66("P")
+  tab.set_storage_full(true)
+  play(tab, "--")
+  expect tab.is_visible("Exit 9")
+  expect tab.texts(role(:alert))
+    == ["Your latest moves couldn't be saved in this browser. A reload will lose them."]
+  tab.set_storage_full(false)
+  [mark] = tab.stored_keys(:unsent).filter(key => key.starts_with("logbook.mark/"))
+    else panic("a new logbook has one mark")
+  tab.store(:unsent, mark, none)
+  wait(2s)
+  expect tab.is_visible("Exit 4") and tab.is_visible("5 photos left")
+  expect tab.count(role(:alert)) == 0
 }

@@ -1,6 +1,6 @@
 import test_tabs { BrowserTab, css, role, wait }
 import ../driver {
-  ann, bo, choose, cy, link_from, logbook_of, open_link, open_still, play, reopen_road_66,
+  ann, bo, choose, cy, from_flo, link_from, logbook_of, open_link, open_still, play, reopen_road_66,
   store_friend,
 }
 
@@ -194,4 +194,17 @@ test "on a narrow screen the top friends wrap below the first line, and nothing 
   expect second.y >= first.y + first.height and second.height > first.height
   expect second.x >= 0.0 and second.x + second.width <= 320.0
   expect not tab.overflows_horizontally(css("html, nav a, nav small"))
+}
+
+test "two perfect albums are a tie, in the album and in the record" {
+  set_time_limit(3m)
+  tab = open_still(from_flo)
+  choose(tab, "Hit the road")
+  play(tab, "--PPPP---P----P")
+  wait(2s)
+  expect tab.texts(css("h1, .races p")) == ["A perfect album!", "A dead heat with Flo"]
+  tab.click("Front page")
+  expect top_lines(tab) == ["Top friend: Flo, with 53 stars"]
+  expect tab.texts(css(".record li"))
+    == ["Aunt Prudence: 1 won, 0 tied, 0 lost", "Flo: 0 won, 1 tied, 0 lost"]
 }

@@ -1,6 +1,6 @@
 import test_tabs { BrowserTab, TestColor, becomes_true, css, open_tab, role }
 import ../art/drawing { scatter }
-import ../driver { ann, link_from, reopen_road_66, send_challenge }
+import ../driver { ann, drive_road_66, link_from, reopen_road_66, send_challenge }
 import ./picture { Picture, read_png }
 
 with test_tabs
@@ -109,4 +109,12 @@ test "a challenge can be sent with storage full" {
   tab = reopen_road_66(ann)
   tab.set_storage_full(true)
   expect send_challenge(tab, "Ann") == link_from("Ann", ann) and tab.count(role(:alert)) == 0
+}
+
+test "the copied message leaves out an override of direction, and its link keeps the exact name" {
+  set_time_limit(2m)
+  tab = drive_road_66("PPPPPP")
+  expect send_challenge(tab, "\u{202e}Eve") == "/?road=66&c=fmkdhkrgfmkdhmfqtdmbptghkjjh"
+  message = tab.copied() else panic("nothing was copied")
+  expect message.starts_with("Eve challenges you") and not message.contains("\u{202e}")
 }

@@ -1,7 +1,7 @@
 import test_tabs { BrowserTab, TestColor, css, wait }
 import ../driver {
-  ann, bo, cy, link_from, logbook_of, open_link, open_still, reopen_road, reopen_road_66,
-  store_friend,
+  ann, bo, cy, drive_road_66, from_ann, link_from, logbook_of, open_link, open_still, reopen_road,
+  reopen_road_66, store_friend,
 }
 
 with test_tabs
@@ -144,4 +144,24 @@ test "with 150 friends, the chart still has its last rows" {
 
   open_link(tab, "/?road=66")
   expect [151, 152].map(row => marks_in_row(tab, row)) == ["s-PPPP---P---P--", "--PPPP---P----P-"]
+}
+
+// Returns the exit and the first friend's outcome, for each of the top three rows.
+fn top_rows(tab: BrowserTab) -> List<Text> {
+  [1, 2, 3].map(row => {
+    cells = tab.texts(css("tbody tr:nth-child({row}) > *"))
+    "{cells[0]} {cells[8]}"
+  })
+}
+
+test "when the table is sorted, a friend's column goes with its rows" {
+  set_time_limit(2m)
+  tab = drive_road_66("PPPPPP")
+  open_link(tab, from_ann)
+  tab.click("Every exit, as a table")
+  expect tab.texts(css("thead th"))[8] == "Ann"
+  tab.click("Stars")
+  expect top_rows(tab) == ["19 Passed", "2 Stopped", "27 Passed"]
+  tab.click("Stars")
+  expect top_rows(tab) == ["24 Photo", "37 Trip over", "9 Photo"]
 }
