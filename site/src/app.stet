@@ -21,7 +21,7 @@ claim never uses Storage.set except [
 view Page() {
   <Notices/>
   if travels.road_number is some(number) and travels.book.roads.get(number) is some(moves) {
-    <Journey key={(number, travels.times_overruled)} number={number} moves={moves}/>
+    <Journey key={(number, travels.times_trip_replaced)} number={number} moves={moves}/>
   } else {
     <FrontPage/>
   }

@@ -20,7 +20,7 @@
 import json
 import test_tabs { BrowserTab, css, open_blank_tab, wait }
 import ./rules/challenge { challenge_by }
-import ./rules/entries { entry_of }
+import ./rules/saved_friends { entry_of }
 import ./rules/link { address_of }
 import ./rules/road { RoadNumber }
 import ./rules/trip { Move }

@@ -2,7 +2,7 @@
 import router
 import storage
 import ./rules/challenge { Challenge, Name, challenge_from }
-import ./rules/entries { key_of, key_prefix, read_entries, read_entry, text_of }
+import ./rules/saved_friends { key_of, key_prefix, read_entries, read_entry, text_of }
 import ./rules/link { read_code }
 import ./rules/road { RoadNumber }
 import ./rules/roster { Roster }
@@ -43,10 +43,11 @@ pub live challenge = if travels.road_number is some(number) and @code is some(co
   none
 }
 
-pub live is_unreadable = @code is not none and @challenge is none
+pub live is_link_unreadable = @code is not none and @challenge is none
 
-pub live is_overruled =
-  @challenge is some(later) and later != own_challenge(later.road) and @roster.overrules(later)
+pub live is_second_link = @challenge is some(later)
+  and later != own_challenge(later.road)
+  and @roster.has_other_trip_for(later)
 
 task take_up_on_begun_road {
   restart on @challenge
@@ -100,7 +101,7 @@ fn take_up(friend: Challenge) {
     save()
   }
 
-  if @challenge == friend and not @is_overruled { drop_link(friend.road) }
+  if @challenge == friend and not @is_second_link { drop_link(friend.road) }
 }
 
 fn own_challenge(number: RoadNumber) -> Challenge? {

@@ -7,7 +7,7 @@ import ./friends
 import ./rules/journal { Journal }
 import ./rules/logbook { Logbook }
 import ./rules/new_road { pick_road }
-import ./rules/reading { read }
+import ./rules/saved_own_trips { read_logbook }
 import ./rules/road { RoadNumber, road_count }
 import ./rules/trip { Move }
 
@@ -20,11 +20,12 @@ const logbook_key = "logbook"
 // logbook at once keep each other's.
 const mark_prefix = "logbook.mark/"
 
-var journal = Journal(read(stored_text(), inherited_text()))
+var journal = Journal(read_logbook(stored_text(), inherited_text()))
 var known_marks = stored_marks()
 
-// This counts the times that another tab's trip has taken the place of the one on the screen.
-pub var times_overruled = 0
+// This counts the times that the trip on the screen has lost moves, because another tab's trip took
+// its place or the browser's data was deleted.
+pub var times_trip_replaced = 0
 
 // What a killed browser lost comes back a moment after the page opens. Until this is true, storage
 // may be a minute out of date, and a save may be undone.
@@ -91,13 +92,13 @@ fn catch_up(text: Text?) {
   // Whoever clears the browser's storage means the trips to go, even if this tab slept through it.
   marks = stored_marks()
   if @known_marks.any(mark => not marks.has(mark)) {
-    @journal = Journal(read(none, none))
+    @journal = Journal(read_logbook(none, none))
     friends.start_afresh()
   }
 
   @known_marks = marks
-  @journal.catch_up(read(text, inherited_text()))
-  if not moves_on(on_screen).starts_with(shown) { @times_overruled += 1 }
+  @journal.catch_up(read_logbook(text, inherited_text()))
+  if not moves_on(on_screen).starts_with(shown) { @times_trip_replaced += 1 }
 }
 
 fn moves_on(number: RoadNumber?) -> List<Move> {
@@ -111,7 +112,7 @@ fn save() {
     area == :unsent
       and key == logbook_key
       and last Storage.get(:local, logbook_key) returned inherited
-      and last read(replaced, inherited) returned found
+      and last read_logbook(replaced, inherited) returned found
       and any book: Logbook { json.spells(written, book) and book.grew_from(found.book) }
   }
 

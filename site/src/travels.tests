@@ -3,7 +3,7 @@ import ./driver {
   ann, choose, drive_road_66, logbook_of, open_still, play, reopen_road_66, start_road_66,
   store_friend,
 }
-import ./rules/reading { spoiled }
+import ./rules/saved_own_trips { spoiled }
 
 with test_tabs
 

@@ -4,7 +4,7 @@ import ./rules/challenge { Name, longest_name }
 import ./rules/glimpse { Glimpse }
 import ./rules/outcome { Outcome }
 import ./rules/outlook { Outlook, StarRange }
-import ./rules/reading { Loss }
+import ./rules/saved_own_trips { Loss }
 import ./rules/record { Record }
 import ./rules/results { Friend, Results }
 import ./rules/road { Exit, Road, Stars, all_exits, mile_of, thickest_haze, worst_habit }

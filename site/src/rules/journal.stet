@@ -1,6 +1,6 @@
 // One tab's copy of the logbook, which runs ahead of the saved one while storage is full.
 import ./logbook { Logbook }
-import ./reading { Reading, intact }
+import ./saved_own_trips { Reading, intact }
 import ./road { RoadNumber }
 import ./trip { Move, begins_with }
 

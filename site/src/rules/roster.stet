@@ -1,19 +1,19 @@
 // One tab's list of friends' trips, which runs ahead of the saved ones while storage is full.
 import extra/text_order
 import ./challenge { Challenge, Name }
-import ./entries { Entries }
+import ./saved_friends { SavedFriends }
 import ./road { RoadNumber }
 
 // `saved` is what the browser had when this tab last looked.
 pub type Roster {
   pub readonly friends: Map<(RoadNumber, Name), Challenge>,
-  pub readonly saved: Entries,
+  pub readonly saved: SavedFriends,
 }
   // A friend has one trip on a road, and if one has been saved, it's that one.
   claim every id, friend in @friends { id == (friend.road, friend.name) }
   claim every id, friend in @saved.friends { @friends.get(id) == friend }
 
-pub fn Roster.new(take saved: Entries) -> Roster {
+pub fn Roster.new(take saved: SavedFriends) -> Roster {
   claim result.friends == saved.friends and result.saved == saved
 
   Roster { friends: saved.friends, saved }
@@ -38,7 +38,7 @@ pub fn Roster.join(edit self, friend: Challenge, own: Challenge?) -> Bool {
 }
 
 // Whether a different trip stands for this friend.
-pub fn Roster.overrules(self, later: Challenge) -> Bool {
+pub fn Roster.has_other_trip_for(self, later: Challenge) -> Bool {
   claim result
     == (@friends.get((later.road, later.name)) is some(first) and first.outcomes != later.outcomes)
 
@@ -46,7 +46,7 @@ pub fn Roster.overrules(self, later: Challenge) -> Bool {
 }
 
 // Takes in what the browser has now.
-pub fn Roster.catch_up(edit self, take latest: Entries) {
+pub fn Roster.catch_up(edit self, take latest: SavedFriends) {
   claim @saved == latest
 
   // No friend is lost or made up, and only a saved trip takes the place of this tab's.

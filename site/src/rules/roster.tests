@@ -1,6 +1,6 @@
 import ../driver { ann, bo }
 import ./challenge { challenge_by }
-import ./entries { entry_of, read_entries }
+import ./saved_friends { entry_of, read_entries }
 
 test "a road has its own friends, who are known by their exact names and listed in order" {
   var roster = Roster(read_entries([]))
@@ -25,9 +25,9 @@ test "the first trip stands, unless another tab saved a different one before it 
     (challenge_by("Ann", ann), challenge_by("Ann", bo), challenge_by("Bo", bo))
   var roster = Roster(read_entries([]))
   expect roster.join(first, none) and roster.join(other, none) and not roster.join(later, none)
-  expect roster.overrules(later) and not roster.overrules(first)
+  expect roster.has_other_trip_for(later) and not roster.has_other_trip_for(first)
   expect roster.unsaved() == [first, other]
   roster.catch_up(read_entries([entry_of(later)]))
   expect roster.on_road(66) == [later, other] and roster.unsaved() == [other]
-  expect roster.overrules(first)
+  expect roster.has_other_trip_for(first)
 }

@@ -1,5 +1,5 @@
 import ./challenge { challenge_from, finished_trip }
-import ./entries { read_entries }
+import ./saved_friends { read_entries }
 import ./trip { Move }
 
 type FewRoads = Int where 1 <= it <= 2

@@ -68,8 +68,8 @@ view Start() {
   // On a phone, taking the focus would scroll the news of a trip or a link off the screen.
   live takes_focus = travels.loss == :nothing
     and friends.damaged_trips == 0
-    and not friends.is_unreadable
-    and not friends.is_overruled
+    and not friends.is_link_unreadable
+    and not friends.is_second_link
 
   <div class="start">
     if travels.road_number is some(number) {

@@ -8,10 +8,10 @@ import ./driver_name { DriverName }
 pub view Notices() {
   if words.loss_text(travels.loss) is some(text) { <p role="alert">{text}</p> }
   if words.damage_text(friends.damaged_trips) is some(text) { <p role="alert">{text}</p> }
-  if friends.is_unreadable {
+  if friends.is_link_unreadable {
     <p role="alert">"That challenge couldn't be read. Ask your friend to send the whole link."</p>
   }
-  if friends.is_overruled and friends.challenge is some(later) {
+  if friends.is_second_link and friends.challenge is some(later) {
     <p role="alert">
       <DriverName name={later.name}/> "'s first trip stands. This link has a different one."
     </p>

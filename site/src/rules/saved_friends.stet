@@ -28,13 +28,13 @@ pub fn read_entry(key: Str, text: Str) -> Challenge? {
 }
 
 // `damaged` has the keys of the entries that can't be read.
-pub type Entries {
+pub type SavedFriends {
   pub readonly friends: Map<(RoadNumber, Name), Challenge>,
   pub readonly damaged: List<Text>,
 }
   claim every id, friend in @friends { id == (friend.road, friend.name) }
 
-pub fn read_entries(stored: [(Text, Text)]) -> Entries {
+pub fn read_entries(stored: [(Text, Text)]) -> SavedFriends {
   // Whatever else is damaged, each entry that can be read is kept, and each other is counted.
   claim every entry in stored {
     if read_entry(entry.0, entry.1) is some(friend) {
@@ -53,5 +53,5 @@ pub fn read_entries(stored: [(Text, Text)]) -> Entries {
     }
   }
 
-  Entries { friends, damaged }
+  SavedFriends { friends, damaged }
 }

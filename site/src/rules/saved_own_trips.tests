@@ -26,7 +26,7 @@ test "every entry that can be read is kept, in order, whatever is around it" (
 
   text = "\{\"roads\":[{texts.join(",")}]}"
   lost = entries.count(entry => entry is :spoiled(_))
-  for found in [read(text, none), read(none, text)] {
+  for found in [read_logbook(text, none), read_logbook(none, text)] {
     expect found.book.roads == kept and found.book.roads.keys() == kept.keys()
     expect found.loss == if lost == 0 { :nothing } else { :trips(lost) }
   }
@@ -34,9 +34,9 @@ test "every entry that can be read is kept, in order, whatever is around it" (
 
 test "a text that isn't a list of entries is unreadable as a whole, and the inherited one stands in" {
   text = each("", "lobster", "[]", "null", `{"roads":7}`, `{"roads":[[66,["dri`)
-  expect read(text, none) == Reading { book: Logbook(), loss: :everything }
-  expect read(none, text) == Reading { book: Logbook(), loss: :everything }
-  found = read(text, `{"roads":[[8,[]]]}`)
+  expect read_logbook(text, none) == Reading { book: Logbook(), loss: :everything }
+  expect read_logbook(none, text) == Reading { book: Logbook(), loss: :everything }
+  found = read_logbook(text, `{"roads":[[8,[]]]}`)
   expect found.book.roads.keys() == [8] and found.loss == :everything
 }
 
@@ -46,15 +46,15 @@ test "of two entries for one road, the first stands unless the second carries on
     (`[]`, `["drive_past"]`, `["drive_past"]`),
     (`["drive_past"]`, `["pull_in","leave"]`, `["drive_past"]`),
   )
-  found = read("\{\"roads\":[[66,{first}],[66,{second}]]}", none)
+  found = read_logbook("\{\"roads\":[[66,{first}],[66,{second}]]}", none)
   expect json.encode(found.book.roads.get(66) else []) == kept and found.loss == :trips(1)
 }
 
 test "one damaged entry costs nothing else in the largest logbook" {
   entries = List.filled_by(road_count, i => "[{i + 1},[\"pull_in\",\"leave\"]]")
-  found = read("\{\"roads\":[null,{entries.join(",")}]}", none)
+  found = read_logbook("\{\"roads\":[null,{entries.join(",")}]}", none)
   expect found.loss == :trips(1) and found.book.roads.size == road_count
   expect found.book.roads.all((_, moves) => moves == [:pull_in, :leave])
 }
 
-expect read(none, none) == Reading { book: Logbook(), loss: :nothing }
+expect read_logbook(none, none) == Reading { book: Logbook(), loss: :nothing }

@@ -1,4 +1,4 @@
-// What can be made of the text that the browser has kept.
+// How the player's own trips are kept in the browser, and what can be made of a damaged logbook.
 import json { Json, RawJson }
 import ./logbook { Logbook }
 import ./road { RoadNumber }
@@ -12,7 +12,7 @@ pub fn intact(take book: Logbook) -> Reading { Reading { book, loss: :nothing } 
 
 // `inherited` is what an earlier version of the page kept. It stands in while there's no `text`, or
 // none that can be read.
-pub fn read(text: Text?, inherited: Text?) -> Reading {
+pub fn read_logbook(text: Text?, inherited: Text?) -> Reading {
   // What the page has saved reads back as it was.
   claim every book: Logbook {
     if text is some(saved) and json.spells(saved, book) {
@@ -27,12 +27,12 @@ pub fn read(text: Text?, inherited: Text?) -> Reading {
 }
 
 // This is a logbook whose entries have yet to be read.
-data Entries is Json { roads: List<RawJson> }
+data RawLogbook is Json { roads: List<RawJson> }
 
 fn read_text(stored: Text?) -> Reading {
   text = stored else return intact(Logbook())
   if json.try_decode<Logbook>(text) is some(book) { return intact(book) }
-  entries = json.try_decode<Entries>(text)?.roads
+  entries = json.try_decode<RawLogbook>(text)?.roads
     else return Reading { book: Logbook(), loss: :everything }
   book = book_of(entries.filter_map(it => json.try_decode<(RoadNumber, List<Move>)>(it.text())))
   Reading { book, loss: :trips(entries.size - book.roads.size) }
