@@ -1,4 +1,5 @@
 import ./friends
+import ./rules/friend { friends_on }
 import ./rules/results { Results }
 import ./rules/road { RoadNumber, deal }
 import ./rules/trip { Move, replay }
@@ -30,17 +31,21 @@ view Page() {
 view Journey(number: RoadNumber, moves: List<Move>) {
   live dealt = deal(number)
   live so_far = replay(@dealt, moves)
+  live followers = friends_on(@dealt, friends.challenges_on_this_road)
 
   // After the last move, the car still has to drive to the end of the road.
   var is_home = @so_far.is_over()
 
   if @is_home and @so_far.is_over() {
-    <Album number={number} results={Results(@dealt, moves, challenges: friends.on_this_road)}/>
+    <Album
+      number={number}
+      results={Results(@dealt, moves, challenges: friends.challenges_on_this_road)}
+    />
   } else {
     <Drive
       road={@dealt}
       trip={@so_far}
-      friends={friends.on_this_road}
+      friends={@followers}
       on.move={travels.record(number, value)}
       on.finish={@is_home = true}
     />

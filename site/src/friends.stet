@@ -24,13 +24,13 @@ var damage_before_link = 0
 
 live other_tabs = storage.watch(key_prefix, on.outside_change: catch_up())
 
-pub live on_this_road = if travels.road_number is some(number) {
+pub live challenges_on_this_road = if travels.road_number is some(number) {
   @roster.on_road(number)
 } else {
   []
 }
 
-pub live on_every_road = @roster.friends.values()
+pub live all_challenges = @roster.challenges.values()
 pub live has_unsaved_trips = not @roster.unsaved().is_empty()
 pub live damaged_trips = max(@roster.saved.damaged.size, @damage_before_link)
 
@@ -51,20 +51,20 @@ pub live is_second_link = @challenge is some(later)
 
 task take_up_on_begun_road {
   restart on @challenge
-  run while @challenge is some(friend) and travels.book.roads.has(friend.road)
+  run while @challenge is some(sent) and travels.book.roads.has(sent.road)
 
   take_up_once_recovered(@challenge else return)
 }
 
 // What a link does depends on the player's name, trip and friends, so it needs them all back. Being
 // an action, this goes on if the player leaves the link's address meanwhile.
-action take_up_once_recovered(friend: Challenge) {
+action take_up_once_recovered(sent: Challenge) {
   queue if running
 
   await until travels.has_recovered
   travels.look_again()
   @naming.read_again()
-  if travels.book.roads.has(friend.road) { take_up(friend) }
+  if travels.book.roads.has(sent.road) { take_up(sent) }
 }
 
 pub fn top_on(number: RoadNumber) -> TopFriends? { top_friends(travels.book, @roster, number) }
@@ -73,10 +73,10 @@ pub fn remember_name(name: Name) { @naming.set(name) }
 
 // The player has set out on this road, or made a move on it.
 pub fn follow(number: RoadNumber) {
-  if @challenge is some(friend) and friend.road == number {
+  if @challenge is some(sent) and sent.road == number {
     // The link stays in the address, for the task above.
     if not travels.has_recovered { return }
-    take_up(friend)
+    take_up(sent)
   }
 
   save()
@@ -90,18 +90,18 @@ pub fn start_afresh() {
   @roster = Roster(read_entries(@last_seen))
 }
 
-fn take_up(friend: Challenge) {
+fn take_up(sent: Challenge) {
   // No link changes a move of the player's, in this tab or in storage.
   claim travels.record never called and travels.set_out never called
   claim never uses Storage.set except [add_entry, remove_if_damaged]
 
   catch_up()
-  if @roster.join(friend, own_challenge(friend.road)) {
+  if @roster.join(sent, own_challenge(sent.road)) {
     @damage_before_link = @damaged_trips
     save()
   }
 
-  if @challenge == friend and not @is_second_link { drop_link(friend.road) }
+  if @challenge == sent and not @is_second_link { drop_link(sent.road) }
 }
 
 fn own_challenge(number: RoadNumber) -> Challenge? {
@@ -134,21 +134,21 @@ fn save() {
   if not @has_unsaved_trips and @roster.saved.damaged.is_empty() { return }
   for key in @roster.saved.damaged { remove_if_damaged(key) }
 
-  for friend in @roster.unsaved() { add_entry(friend) }
+  for sent in @roster.unsaved() { add_entry(sent) }
 
   catch_up()
 }
 
-fn add_entry(friend: Challenge) {
+fn add_entry(sent: Challenge) {
   // It fills only this friend's own key, and only while that's empty.
   claim before Storage.set_if_unchanged(area, key, replaced, written) {
-    area == :unsent and key == key_of(friend) and replaced is none and written == text_of(friend)
+    area == :unsent and key == key_of(sent) and replaced is none and written == text_of(sent)
   }
 
   claim before Storage.set_if_unchanged(_, key, _, _) { key.starts_with(key_prefix) }
   claim never uses Storage.set except [Storage.set_if_unchanged]
 
-  _ = Storage.set_if_unchanged(:unsent, key_of(friend), none, text_of(friend))
+  _ = Storage.set_if_unchanged(:unsent, key_of(sent), none, text_of(sent))
 }
 
 fn remove_if_damaged(key: Str) {

@@ -1,12 +1,13 @@
 // The sentences that the page builds from a trip.
 import unicode
 import ./rules/challenge { Name, longest_name }
+import ./rules/friend { Friend }
 import ./rules/glimpse { Glimpse }
 import ./rules/outcome { Outcome }
 import ./rules/outlook { Outlook, StarRange }
 import ./rules/saved_own_trips { Loss }
 import ./rules/record { Record }
-import ./rules/results { Friend, Results }
+import ./rules/results { Results }
 import ./rules/road { Exit, Road, Stars, all_exits, mile_of, thickest_haze, worst_habit }
 import ./rules/trip { Trip }
 

@@ -13,11 +13,11 @@ const row_height = 26.0
 
 pub fn height(friend_count: Int) -> F64 { 372.0 + F64(friend_count) * row_height }
 
-// `friends` has their names, in the same order as in each recap.
-pub fn draw(pen: Pen, width: F64, recaps: [Recap], friends: List<Text>) {
-  pen.clear_rect(0, 0, width, height(friends.size))
+// The friends' names are in the same order as in each recap.
+pub fn draw(pen: Pen, width: F64, recaps: [Recap], friend_names: List<Text>) {
+  pen.clear_rect(0, 0, width, height(friend_names.size))
   column = (width - label_width) / F64(recaps.size)
-  names: List<Text> = ["Exit", "You", "Prudence"] + friends + ["Trucker"]
+  names: List<Text> = ["Exit", "You", "Prudence"] + friend_names + ["Trucker"]
   for row, name in names {
     draw_label(pen, name, row)
     if row > 0 {

@@ -16,6 +16,11 @@ pub type Challenge {
 }
   claim is_finished_trip(@road, @outcomes)
 
+// A road keeps one challenge for each name.
+pub type ChallengeId = (RoadNumber, Name)
+
+pub fn Challenge.id(self) -> ChallengeId { (@road, @name) }
+
 fn is_finished_trip(number: RoadNumber, outcomes: [Outcome]) -> Bool {
   trip = retrace(deal(number), outcomes)
   trip.is_over() and outcomes_of(trip) == outcomes

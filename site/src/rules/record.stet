@@ -37,11 +37,11 @@ fn finish_against_rival(book: Logbook, number: RoadNumber) -> Finish? {
   if yours.is_over() { finish_of(yours.score(), rival.drive(deal(number)).score()) } else { none }
 }
 
-fn finish_against(book: Logbook, friend: Challenge) -> Finish? {
-  claim result == finish_on(book, friend.road, friend.trip())
+fn finish_against(book: Logbook, challenge: Challenge) -> Finish? {
+  claim result == finish_on(book, challenge.road, challenge.trip())
 
-  yours = try book.trip_on(friend.road)
-  if yours.is_over() { finish_of(yours.score(), friend.trip().score()) } else { none }
+  yours = try book.trip_on(challenge.road)
+  if yours.is_over() { finish_of(yours.score(), challenge.trip().score()) } else { none }
 }
 
 // It's none until a trip has been finished.
@@ -59,37 +59,37 @@ pub fn record_against_rival(book: Logbook) -> Record? {
 }
 
 // These are in order of name, and leave out anyone with nothing counted.
-pub fn records_against(book: Logbook, friends: [Challenge]) -> List<(Name, Record)> {
+pub fn records_against(book: Logbook, challenges: [Challenge]) -> List<(Name, Record)> {
   claim every line in result {
-    line.1 != Record {} and is_record_of(line.0, line.1, book, friends)
+    line.1 != Record {} and is_record_of(line.0, line.1, book, challenges)
   }
 
-  claim every friend in friends {
-    if finish_against(book, friend) is not none {
-      any line in result { line.0 == friend.name }
+  claim every challenge in challenges {
+    if finish_against(book, challenge) is not none {
+      any line in result { line.0 == challenge.name }
     }
   }
 
   var records = Map<Name, Record>()
-  for at, friend in friends {
+  for at, challenge in challenges {
     invariant every name: Name {
-      is_record_of(name, records.get(name) else Record {}, book, friends[..at])
+      is_record_of(name, records.get(name) else Record {}, book, challenges[..at])
     }
 
     invariant every _, record in records { record != Record {} }
-    invariant every earlier in friends[..at] {
+    invariant every earlier in challenges[..at] {
       if finish_against(book, earlier) is not none { records.has(earlier.name) }
     }
 
-    finish = finish_against(book, friend) else continue
-    records.get_or_insert(friend.name, Record {}).add(finish)
+    finish = finish_against(book, challenge) else continue
+    records.get_or_insert(challenge.name, Record {}).add(finish)
   }
 
   records.map((name, record) => (name, record)).sorted_by(it => order_of(it.0))
 }
 
-spec fn is_record_of(name: Name, record: Record, book: Logbook, friends: [Challenge]) -> Bool {
-  record.won == friends.count(it => it.name == name and finish_against(book, it) == :won)
-    and record.tied == friends.count(it => it.name == name and finish_against(book, it) == :tied)
-    and record.lost == friends.count(it => it.name == name and finish_against(book, it) == :lost)
+spec fn is_record_of(name: Name, record: Record, book: Logbook, challenges: [Challenge]) -> Bool {
+  record.won == challenges.count(it => it.name == name and finish_against(book, it) == :won)
+    and record.tied == challenges.count(it => it.name == name and finish_against(book, it) == :tied)
+    and record.lost == challenges.count(it => it.name == name and finish_against(book, it) == :lost)
 }

@@ -31,13 +31,13 @@ test "the records agree with a plain model" (
   expect record_against_rival(book)
     == from_leads(scores.map((number, score) => score - rival.drive(deal(number)).score()))
 
-  var friends = List<Challenge>(), leads = Map<Who, List<Int>>()
+  var challenges = List<Challenge>(), leads = Map<Who, List<Int>>()
   for (number, who), moves in sent {
     trip = finished_trip(number, moves)
-    friends.push(challenge_from(number, who.name, trip) else panic("it's over"))
+    challenges.push(challenge_from(number, who.name, trip) else panic("it's over"))
     if scores.get(number) is some(score) { leads.get_or_insert(who, []).push(score - trip.score()) }
   }
 
-  expect records_against(book, friends).map(((name, record)) => ("{name}", record))
+  expect records_against(book, challenges).map(((name, record)) => ("{name}", record))
     == Who.all.filter_map(who => from_leads(leads.get(who) else []).map(it => ("{who.name}", it)))
 }

@@ -1,16 +1,11 @@
 // The trips that the album compares.
-import ./challenge { Challenge, Name }
+import ./challenge { Challenge }
+import ./friend { Friend, friends_on }
 import ./outcome { retrace }
 import ./rival
 import ./road { Road }
 import ./trip { Move, Trip, replay }
 import ./trucker
-
-pub data Friend { key name: Name, trip: Trip }
-
-pub fn friends_on(road: Road, challenges: [Challenge]) -> List<Friend> {
-  challenges.map(sent => Friend { name: sent.name, trip: retrace(road, sent.outcomes) })
-}
 
 pub type Results {
   pub readonly road: Road,

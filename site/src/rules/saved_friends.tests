@@ -1,7 +1,7 @@
 import ../driver { ann, bo }
 import ./challenge { challenge_by }
 
-pub fn entry_of(friend: Challenge) -> (Text, Text) { (key_of(friend), text_of(friend)) }
+pub fn entry_of(challenge: Challenge) -> (Text, Text) { (key_of(challenge), text_of(challenge)) }
 
 test "an entry never changes, since saved trips rely on that" {
   outcomes = List.filled(6, `"photographed"`) + List.filled(10, `"unreached"`)
@@ -25,5 +25,5 @@ test "any damage to an entry costs only its own trip" {
     text.replace(`,"unreached"]`, "]"),
   )
   found = read_entries([entry_of(before), (key, spoiled), entry_of(after)])
-  expect found.friends.values() == [before, after] and found.damaged == [key]
+  expect found.challenges.values() == [before, after] and found.damaged == [key]
 }

@@ -1,7 +1,8 @@
 // Which of the player's friends did best on a road.
 import ./challenge { Name }
+import ./friend { friends_on }
 import ./logbook { Logbook }
-import ./results { Results, friends_on }
+import ./results { Results }
 import ./road { RoadNumber, deal }
 import ./roster { Roster }
 

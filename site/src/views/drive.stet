@@ -3,7 +3,7 @@ import icons { Icon }
 import widgets/shortcuts
 import ../art/scene { Scene }
 import ../art/site { sites_near }
-import ../rules/challenge { Challenge }
+import ../rules/friend { Friend }
 import ../rules/road { Exit, Road, mile_of }
 import ../rules/trip { Move, Trip }
 import ../sound
@@ -18,7 +18,7 @@ import ./windshield { Windshield }
 // The clues can be read from this far before the exit.
 const reading_distance = 110.0
 
-pub view Drive(road: Road, trip: Trip, friends: List<Challenge>, on.move: Move, on.finish) {
+pub view Drive(road: Road, trip: Trip, friends: List<Friend>, on.move: Move, on.finish) {
   var shows_help = false
   var listener = shortcuts.Listener()
 

@@ -73,9 +73,9 @@ view Start() {
 
   <div class="start">
     if travels.road_number is some(number) {
-      if friends.challenge is some(friend) {
+      if friends.challenge is some(challenge) {
         <p class="challenger">
-          <DriverName name={friend.name}/> " has challenged you on road {number}."
+          <DriverName name={challenge.name}/> " has challenged you on road {number}."
         </p>
       }
       <button class="primary" autofocus={@takes_focus} on.click={travels.set_out(number)}>
@@ -150,7 +150,7 @@ view TopFriendsLine(top: TopFriends) {
 
 view Records() {
   live rivals = record_against_rival(travels.book)
-  live others = records_against(travels.book, friends.on_every_road)
+  live others = records_against(travels.book, friends.all_challenges)
 
   // Aunt Prudence drives every road, so without her there's nobody.
   if @rivals is some(record) {

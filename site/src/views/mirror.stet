@@ -1,5 +1,5 @@
 // The rear-view mirror, which has the other drivers as they were at the exit that you last left.
-import ../rules/challenge { Challenge }
+import ../rules/friend { Friend }
 import ../rules/glimpse { Glimpse, glimpse_of }
 import ../rules/rival
 import ../rules/road { Road }
@@ -7,15 +7,14 @@ import ../rules/trip { Trip }
 import ../words
 import ./driver_name { DriverName }
 
-pub view Mirror(road: Road, yours: Trip, friends: List<Challenge>) {
+pub view Mirror(road: Road, yours: Trip, friends: List<Friend>) {
   live rivals = rival.drive(road)
-  live trips = friends.map(friend => (friend.name, friend.trip()))
 
   <section class="mirror" aria-label="Rear-view mirror">
     <ul>
       <Follower name="Prudence" place={0} seen={glimpse_of(@rivals, yours)}/>
-      for place, (name, theirs) in @trips key name {
-        <Follower name={name} place={place + 1} seen={glimpse_of(theirs, yours)}/>
+      for place, friend in friends {
+        <Follower name={friend.name} place={place + 1} seen={glimpse_of(friend.trip, yours)}/>
       }
     </ul>
   </section>

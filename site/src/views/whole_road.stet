@@ -46,14 +46,14 @@ pub view WholeRoad(results: Results) {
     </ul>
     <details>
       <summary>"Every exit, as a table"</summary>
-      <ExitTable rows={@exits.map(row_for)} friends={@names}/>
+      <ExitTable rows={@exits.map(row_for)} friend_names={@names}/>
     </details>
   </section>
 }
 
-fn paint(canvas: HTMLCanvasElement, exits: [Recap], friends: List<Text>) {
+fn paint(canvas: HTMLCanvasElement, exits: [Recap], friend_names: List<Text>) {
   if canvas.client_width < 200 { return }
-  chart.draw(sharp_pen(canvas) else return, F64(canvas.client_width), exits, friends)
+  chart.draw(sharp_pen(canvas) else return, F64(canvas.client_width), exits, friend_names)
 }
 
 data ExitRow {
@@ -86,10 +86,10 @@ fn row_for(recap: Recap) -> ExitRow {
   }
 }
 
-view ExitTable(rows: List<ExitRow>, friends: List<Text>) {
+view ExitTable(rows: List<ExitRow>, friend_names: List<Text>) {
   // A friend's column goes by its place, since their name could be that of another column.
-  live friends_columns = List.filled_by(friends.size, place => {
-    data_table.column("{place}", friends[place], has_data: false)
+  live friends_columns = List.filled_by(friend_names.size, place => {
+    data_table.column("{place}", friend_names[place], has_data: false)
   })
 
   live first_columns = [
