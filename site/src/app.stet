@@ -4,6 +4,8 @@ import ./rules/results { Results }
 import ./rules/road { RoadNumber, deal }
 import ./rules/trip { Move, replay }
 import ./sound
+import ./state/address
+import ./state/own_name
 import ./travels
 import ./views/album { Album }
 import ./views/drive { Drive }
@@ -15,13 +17,13 @@ claim never uses Storage.set except [
   travels.save,
   friends.add_entry,
   friends.remove_if_damaged,
-  friends.remember_name,
+  own_name.remember,
   sound.toggle,
 ]
 
 view Page() {
   <Notices/>
-  if travels.road_number is some(number) and travels.book.roads.get(number) is some(moves) {
+  if address.road_number is some(number) and travels.book.roads.get(number) is some(moves) {
     <Journey key={(number, travels.times_trip_replaced)} number={number} moves={moves}/>
   } else {
     <FrontPage/>

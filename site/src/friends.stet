@@ -1,19 +1,14 @@
 // The challenges that the player sends and takes up, and the friends' trips that come of them.
-import router
 import storage
-import ./rules/challenge { Challenge, Name, challenge_from }
+import ./rules/challenge { Challenge, challenge_from }
 import ./rules/saved_friends { key_of, key_prefix, read_entries, read_entry, text_of }
-import ./rules/link { read_code }
 import ./rules/road { RoadNumber }
 import ./rules/roster { Roster }
 import ./rules/top_friends { TopFriends, top_friends }
+import ./state/address
+import ./state/damage { set_aside }
+import ./state/own_name
 import ./travels
-
-// Stet's notice of a failed save would cover the choices, and this isn't worth a warning.
-live naming = storage.slot("name", "", area: :unsent, shows_notice: false)
-
-// The name that the player last sent a challenge under.
-pub live own_name = Name.of(@naming.value)
 
 // These are the entries that the roster was last given, so that a move needn't read them again.
 var last_seen = stored_entries()
@@ -24,7 +19,7 @@ var damage_before_link = 0
 
 live other_tabs = storage.watch(key_prefix, on.outside_change: catch_up())
 
-pub live challenges_on_this_road = if travels.road_number is some(number) {
+pub live challenges_on_this_road = if address.road_number is some(number) {
   @roster.on_road(number)
 } else {
   []
@@ -34,26 +29,15 @@ pub live all_challenges = @roster.challenges.values()
 pub live has_unsaved_trips = not @roster.unsaved().is_empty()
 pub live damaged_trips = max(@roster.saved.damaged.size, @damage_before_link)
 
-live code = router.query("c")
-
-// The challenge that's in the address.
-pub live challenge = if travels.road_number is some(number) and @code is some(code) {
-  read_code(number, code)
-} else {
-  none
-}
-
-pub live is_link_unreadable = @code is not none and @challenge is none
-
-pub live is_second_link = @challenge is some(later)
+pub live is_second_link = address.challenge is some(later)
   and later != own_challenge(later.road)
   and @roster.has_other_trip_for(later)
 
 task take_up_on_begun_road {
-  restart on @challenge
-  run while @challenge is some(sent) and travels.book.roads.has(sent.road)
+  restart on address.challenge
+  run while address.challenge is some(sent) and travels.book.roads.has(sent.road)
 
-  take_up_once_recovered(@challenge else return)
+  take_up_once_recovered(address.challenge else return)
 }
 
 // What a link does depends on the player's name, trip and friends, so it needs them all back. Being
@@ -63,17 +47,15 @@ action take_up_once_recovered(sent: Challenge) {
 
   await until travels.has_recovered
   travels.look_again()
-  @naming.read_again()
+  own_name.read_again()
   if travels.book.roads.has(sent.road) { take_up(sent) }
 }
 
 pub fn top_on(number: RoadNumber) -> TopFriends? { top_friends(travels.book, @roster, number) }
 
-pub fn remember_name(name: Name) { @naming.set(name) }
-
 // The player has set out on this road, or made a move on it.
 pub fn follow(number: RoadNumber) {
-  if @challenge is some(sent) and sent.road == number {
+  if address.challenge is some(sent) and sent.road == number {
     // The link stays in the address, for the task above.
     if not travels.has_recovered { return }
     take_up(sent)
@@ -81,7 +63,7 @@ pub fn follow(number: RoadNumber) {
 
   save()
   @damage_before_link = 0
-  if travels.road_number == number { drop_link(number) }
+  if address.road_number == number { drop_link(number) }
 }
 
 // Drops whatever the browser no longer has.
@@ -101,16 +83,16 @@ fn take_up(sent: Challenge) {
     save()
   }
 
-  if @challenge == sent and not @is_second_link { drop_link(sent.road) }
+  if address.challenge == sent and not @is_second_link { drop_link(sent.road) }
 }
 
 fn own_challenge(number: RoadNumber) -> Challenge? {
-  challenge_from(number, try @own_name, try travels.book.trip_on(number))
+  challenge_from(number, try own_name.name, try travels.book.trip_on(number))
 }
 
 // A link stays in the address until its trip is saved, so that a reload brings the friend back.
 fn drop_link(number: RoadNumber) {
-  if @code is not none and not @has_unsaved_trips { router.replace("/?road={number}") }
+  if not @has_unsaved_trips { address.drop_challenge(number) }
 }
 
 fn stored_entries() -> List<(Text, Text)> {
@@ -161,14 +143,14 @@ fn remove_if_damaged(key: Str) {
         area == :unsent
           and looked_at == key
           and read_entry(key, text) is none
-          and last travels.set_aside(text) returned true
+          and last set_aside(text) returned true
       }
   }
 
-  claim never uses Storage.set except [travels.set_aside, remove_entry]
+  claim never uses Storage.set except [set_aside, remove_entry]
 
   text = Storage.get(:unsent, key) else return
-  if read_entry(key, text) is none and travels.set_aside(text) { remove_entry(key) }
+  if read_entry(key, text) is none and set_aside(text) { remove_entry(key) }
 }
 
 fn remove_entry(key: Str) { _ = Storage.set(:unsent, key, none) }

@@ -1,19 +1,16 @@
-// The player's trips, which are kept in the browser. The address says which one is being shown.
+// The player's trips, which are kept in the browser.
 import json
 import page
-import router
 import storage
 import ./friends
 import ./rules/journal { Journal }
 import ./rules/logbook { Logbook }
 import ./rules/new_road { pick_road }
-import ./rules/saved_own_trips { read_logbook }
+import ./rules/saved_own_trips { logbook_key, read_logbook }
 import ./rules/road { RoadNumber, road_count }
 import ./rules/trip { Move }
-
-// The logbook is in the area :unsent, since in any other a browser that's killed can lose a minute
-// of moves. Earlier versions of the page kept it in :local.
-const logbook_key = "logbook"
+import ./state/address
+import ./state/damage { set_aside }
 
 // Each new logbook gets a random mark, which only clearing the storage takes away. That tells it
 // from an old one that was written over. A mark is a key with no text, so two tabs that begin a
@@ -37,8 +34,6 @@ pub live book = @journal.book
 pub live loss = @journal.saved.loss
 pub live has_unsaved_moves = @journal.has_unsaved_moves()
 pub live has_driven_every_road = @book.roads.size == road_count
-pub live road_asked_for = router.query("road")
-pub live road_number = RoadNumber.of(@road_asked_for?.to_int() else 0)
 
 // Stet says nothing when there was nothing to put back, but it reads a file only once it has
 // looked. No file has this key. test/links_after_a_kill.mjs fails if that order ever changes.
@@ -56,7 +51,7 @@ pub fn set_out(number: RoadNumber) {
   @journal.begin(number)
   save()
   friends.follow(number)
-  if @road_number != number { router.push("/?road={number}") }
+  address.go_to(number)
 }
 
 pub fn set_out_on_new_road() {
@@ -70,6 +65,8 @@ pub fn record(number: RoadNumber, move: Move) {
   friends.follow(number)
 }
 
+// The logbook is in the area :unsent, since in any other a browser that's killed can lose a minute
+// of moves. Earlier versions of the page kept it in :local.
 fn stored_text() -> Text? { Storage.get(:unsent, logbook_key) }
 
 fn inherited_text() -> Text? { Storage.get(:local, logbook_key) }
@@ -86,7 +83,7 @@ fn stored_marks() -> List<Text> {
 }
 
 fn catch_up(text: Text?) {
-  on_screen = @road_number
+  on_screen = address.road_number
   shown = moves_on(on_screen)
 
   // Whoever clears the browser's storage means the trips to go, even if this tab slept through it.
@@ -137,19 +134,4 @@ fn mark_new_logbook() -> Bool {
   for key in mark_keys() { _ = Storage.set(:unsent, key, none) }
 
   Storage.set(:unsent, "{mark_prefix}{page.uuid()}", "")
-}
-
-// Keeps a copy beside any earlier ones, or returns false if there's no room for it.
-pub fn set_aside(damaged: Str) -> Bool {
-  claim before Storage.set(_, key, _) { key != logbook_key }
-  claim never uses Storage.set except [Storage.set]
-
-  var key = "{logbook_key}.unread", copies = 1
-  while Storage.get(:unsent, key) is some(kept) {
-    if kept == damaged { return true }
-    copies += 1
-    key = "{logbook_key}.unread.{copies}"
-  }
-
-  Storage.set(:unsent, key, damaged)
 }

@@ -4,6 +4,8 @@ import ./logbook { Logbook }
 import ./road { RoadNumber }
 import ./trip { Move }
 
+pub const logbook_key = "logbook"
+
 pub type Loss = nothing | trips(Int) | everything
 
 pub data Reading { book: Logbook, loss: Loss }

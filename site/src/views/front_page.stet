@@ -8,6 +8,7 @@ import ../rules/rival
 import ../rules/road { RoadNumber, Sighting, deal }
 import ../rules/top_friends { TopFriends }
 import ../rules/trip { exposures, most_stops }
+import ../state/address
 import ../travels
 import ../words
 import ./driver_name { DriverName }
@@ -68,12 +69,12 @@ view Start() {
   // On a phone, taking the focus would scroll the news of a trip or a link off the screen.
   live takes_focus = travels.loss == :nothing
     and friends.damaged_trips == 0
-    and not friends.is_link_unreadable
+    and not address.has_unreadable_challenge
     and not friends.is_second_link
 
   <div class="start">
-    if travels.road_number is some(number) {
-      if friends.challenge is some(challenge) {
+    if address.road_number is some(number) {
+      if address.challenge is some(challenge) {
         <p class="challenger">
           <DriverName name={challenge.name}/> " has challenged you on road {number}."
         </p>
@@ -81,14 +82,14 @@ view Start() {
       <button class="primary" autofocus={@takes_focus} on.click={travels.set_out(number)}>
         "Hit the road"
       </button>
-      if friends.challenge is none { <p>"You've been sent down road {number}."</p> }
+      if address.challenge is none { <p>"You've been sent down road {number}."</p> }
     } else if travels.has_driven_every_road {
       <p>"You've set out on every road there is."</p>
     } else {
       <button class="primary" autofocus={@takes_focus} on.click={travels.set_out_on_new_road()}>
         "Hit the road"
       </button>
-      if travels.road_asked_for is not none {
+      if address.road_asked_for is not none {
         <p>"That link names no road, so you'll get a new one."</p>
       }
     }

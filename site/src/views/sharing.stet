@@ -5,12 +5,12 @@ import unicode
 import widgets/dialog
 import widgets/toasts
 import ../art/postcard
-import ../friends
 import ../rules/challenge { Name, challenge_from }
 import ../rules/link { address_of }
 import ../rules/results { Results }
 import ../rules/road { RoadNumber }
 import ../rules/trip { Trip }
+import ../state/own_name
 import ../words
 
 pub view Sharing(number: RoadNumber, results: Results) {
@@ -37,7 +37,7 @@ pub view Sharing(number: RoadNumber, results: Results) {
 }
 
 view ChallengeForm(number: RoadNumber, yours: Trip, on.close) {
-  var typed: Text = friends.own_name else ""
+  var typed: Text = own_name.name else ""
   var problem: Text? = none
   var uncopied: Text? = none
 
@@ -45,7 +45,7 @@ view ChallengeForm(number: RoadNumber, yours: Trip, on.close) {
     @uncopied = none
     @problem = words.name_problem(unicode.trim(@typed))
     name = Name.of(unicode.trim(@typed)) else return
-    friends.remember_name(name)
+    own_name.remember(name)
     sent = challenge_from(number, name, yours) else panic("an album's trip is over")
     link = "{window.location.origin}{address_of(sent)}"
     if await Clipboard.write(
