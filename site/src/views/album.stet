@@ -6,7 +6,8 @@ import ../art/scene { Scene }
 import ../rules/results { Results }
 import ../rules/road { Road, RoadNumber, mile_of }
 import ../rules/trip { Trip }
-import ../travels
+import ../state/own_trips
+import ../state/travels
 import ../words { stars_text }
 import ./driver_name { DriverName }
 import ./sharing { Sharing }
@@ -59,7 +60,7 @@ pub view Album(number: RoadNumber, results: Results) {
         </section>
       </div>
       <div class="actions">
-        if not travels.has_driven_every_road {
+        if not own_trips.has_driven_every_road {
           <button class="primary" on.click={travels.set_out_on_new_road()}>
             "Drive a new road"
           </button>

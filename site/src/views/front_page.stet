@@ -2,14 +2,16 @@
 import ../art/route
 import ../art/scene { Scene }
 import ../art/site { Site }
-import ../friends
 import ../rules/record { Record, record_against_rival, records_against }
 import ../rules/rival
 import ../rules/road { RoadNumber, Sighting, deal }
-import ../rules/top_friends { TopFriends }
+import ../rules/top_friends { TopFriends, top_friends }
 import ../rules/trip { exposures, most_stops }
 import ../state/address
-import ../travels
+import ../state/friends_trips
+import ../state/links
+import ../state/own_trips
+import ../state/travels
 import ../words
 import ./driver_name { DriverName }
 import ./windshield { Windshield }
@@ -67,10 +69,10 @@ view HowToPlay() {
 
 view Start() {
   // On a phone, taking the focus would scroll the news of a trip or a link off the screen.
-  live takes_focus = travels.loss == :nothing
-    and friends.damaged_trips == 0
+  live takes_focus = own_trips.loss == :nothing
+    and friends_trips.damaged_count == 0
     and not address.has_unreadable_challenge
-    and not friends.is_second_link
+    and not links.is_second_trip
 
   <div class="start">
     if address.road_number is some(number) {
@@ -83,7 +85,7 @@ view Start() {
         "Hit the road"
       </button>
       if address.challenge is none { <p>"You've been sent down road {number}."</p> }
-    } else if travels.has_driven_every_road {
+    } else if own_trips.has_driven_every_road {
       <p>"You've set out on every road there is."</p>
     } else {
       <button class="primary" autofocus={@takes_focus} on.click={travels.set_out_on_new_road()}>
@@ -102,7 +104,7 @@ view PastTrips() {
 
   var listed = trips_at_first
 
-  live newest_first = travels.book.roads.keys().reversed()
+  live newest_first = own_trips.book.roads.keys().reversed()
 
   // The focus goes to the first of the older trips, since the button moves down or goes.
   fn list_older() {
@@ -119,7 +121,9 @@ view PastTrips() {
           <div class="first-line">
             <strong>"Road {number}"</strong> <span>{summary(number)}</span>
           </div>
-          if friends.top_on(number) is some(top) { <TopFriendsLine top={top}/> }
+          if top_friends(own_trips.book, friends_trips.roster, number) is some(top) {
+            <TopFriendsLine top={top}/>
+          }
         </a>
       }
       if @listed < @newest_first.size { <button on.click={list_older()}>"Older trips"</button> }
@@ -128,7 +132,7 @@ view PastTrips() {
 }
 
 fn summary(number: RoadNumber) -> Text {
-  driven = travels.book.trip_on(number) else return ""
+  driven = own_trips.book.trip_on(number) else return ""
   if not driven.is_over() {
     return "Under way, with {words.photos_text(driven.film)} left"
   }
@@ -150,8 +154,8 @@ view TopFriendsLine(top: TopFriends) {
 }
 
 view Records() {
-  live rivals = record_against_rival(travels.book)
-  live others = records_against(travels.book, friends.all_challenges)
+  live rivals = record_against_rival(own_trips.book)
+  live others = records_against(own_trips.book, friends_trips.roster.challenges.values())
 
   // Aunt Prudence drives every road, so without her there's nobody.
   if @rivals is some(record) {
