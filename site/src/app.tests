@@ -1,9 +1,10 @@
 import test_tabs { css, wait }
-import ./driver {
-  ann, choose, logbook_of, open_still, play, reopen_road, reopen_road_66, start_road_66,
-  store_friend,
-}
 import ./rules/road { road_count }
+import ./testing/examples { ann, logbook_of }
+import ./testing/tabs {
+  choose, open_still, open_with, play, reopen_road, reopen_road_66, start_road_66, store_friend,
+}
+import ./testing/windows { roomy_windows, tight_widths }
 
 with test_tabs
 
@@ -28,7 +29,7 @@ test "a new road is never one that has been driven" {
   set_time_limit(2m)
   driven = List.filled_by(road_count, i => i + 1).filter(number => number % 100 != 0)
   tab = open_still("/")
-  tab.store(:unsent, "logbook", "\{\"roads\":[{driven.map(it => "[{it},[]]").join(",")}]}")
+  tab.store(:unsent, "logbook", logbook_of(driven.map(it => (it, ""))))
   expect tab.is_visible("Road {road_count}")
   choose(tab, "Hit the road")
   expect tab.address().starts_with("/?road=") and tab.address().ends_with("00")
@@ -39,14 +40,9 @@ test "a new road is never one that has been driven" {
 test "the game picks the road that can be won, then the others, and then has none to offer" {
   set_time_limit(3m)
   driven = List.filled_by(road_count, i => i + 1).filter(it => it is not 1 | 2 | 4 | 9)
-  tab = open_still("/")
-  tab.store(
-    :unsent,
-    "logbook",
-    logbook_of(driven.map(it => (it, if it == 66 { "PPPPPP" } else { "" }))),
-  )
+  logbook = logbook_of(driven.map(it => (it, if it == 66 { "PPPPPP" } else { "" })))
   (address, button) = each(("/", "Hit the road"), ("/?road=66", "Drive a new road"))
-  tab.visit(address)
+  tab = open_with(logbook, address: address)
   var picked = List<Text>()
   for _ in 0..4 {
     tab.click(button)
@@ -123,9 +119,11 @@ test "the game can be played when nothing can be saved" {
 }
 
 test "the trips that an earlier version of the page saved are kept, and carry on" {
-  tab = open_still("/")
-  tab.store(:local, "logbook", `{"roads":[[7,["pull_in","take_photo"]],[66,["drive_past"]]]}`)
-  tab.visit("/?road=66")
+  tab = open_with(
+    `{"roads":[[7,["pull_in","take_photo"]],[66,["drive_past"]]]}`,
+    address: "/?road=66",
+    area: :local,
+  )
   expect tab.is_visible("Exit 4")
   play(tab, "PP")
   tab.reload()
@@ -143,12 +141,10 @@ test "a damaged logbook is set aside" {
   expect tab.is_visible("Exit 2")
 }
 
-const screens = [(340, 640), (390, 800), (844, 390), (920, 640), (1280, 720)]
-
 test "on any screen, the clues and both choices show without scrolling" {
   set_time_limit(2m)
   tab = reopen_road_66("ssP---------")
-  for (width, height) in screens {
+  for (width, height) in roomy_windows {
     tab.resize(width, height)
     expect not tab.overflows_horizontally(css("html"))
     (clues, choices) = (tab.bounding_box(css(".clues")), tab.bounding_box(css(".choices")))
@@ -168,14 +164,11 @@ test "the front page and the album fit the width of any screen" {
   set_time_limit(2m)
   tab = reopen_road_66("PPPPPP")
   if each(false, true) { tab.click("Front page") }
-  for (width, height) in screens {
+  for (width, height) in roomy_windows {
     tab.resize(width, height)
     expect not tab.overflows_horizontally(css("html"))
   }
 }
-
-// These are the narrowest windows for each layout in the style sheets, and some common phones.
-const tight_widths = [320, 340, 360, 375, 390, 561, 600, 801, 901, 1151]
 
 // This tries the front page, the highway under the rules, the first stop, a 10, and the album.
 test "nothing spills out of its box, in any layout" {

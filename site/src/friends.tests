@@ -1,14 +1,14 @@
 import test_tabs { BrowserTab, css, role, wait }
-import ./driver {
-  ann, bo, choose, drive_road_66, from_ann, from_bo, from_cy, from_di, followers, link_from,
-  logbook_of, mirror_of, open_link, open_still, play, reopen_road, reopen_road_66, send_challenge,
+import ./testing/examples { ann, bo, from_ann, from_bo, from_cy, from_di, link_from, logbook_of }
+import ./testing/tabs {
+  choose, drive_road_66, followers, mirror_of, open_link, open_still, open_with, play, reopen_road,
+  reopen_road_66, send_challenge, unsaved_warning,
 }
 
 with test_tabs
 
 const unreadable = "That challenge couldn't be read. Ask your friend to send the whole link."
 const first_stands = "Ann's first trip stands. This link has a different one."
-const unsaved = "Your latest moves couldn't be saved in this browser. A reload will lose them."
 
 test "a challenger joins when you hit the road, and the mirror follows them exit by exit" {
   set_time_limit(2m)
@@ -113,18 +113,13 @@ test "a challenge for another road, or for none, is unreadable" {
 
 test "with storage full a friend still joins, and is saved by the next move once there's room" {
   set_time_limit(2m)
-  tab = open_still("/")
-  tab.store(
-    :unsent,
-    "logbook",
-    `{"roads":[[66,["drive_past","drive_past","pull_in","take_photo"]]]}`,
-  )
+  tab = open_with(`{"roads":[[66,["drive_past","drive_past","pull_in","take_photo"]]]}`)
   open_link(tab, "/?road=66")
   expect tab.is_visible("Exit 9") and tab.texts(css(".film h3")) == ["5 photos left"]
   expect followers(tab) == ["Prudence"] and tab.count(role(:alert)) == 0
   tab.set_storage_full(true)
   open_link(tab, link_from("Ann", ann))
-  expect followers(tab) == ["Prudence", "Ann"] and tab.texts(role(:alert)) == [unsaved]
+  expect followers(tab) == ["Prudence", "Ann"] and tab.texts(role(:alert)) == [unsaved_warning]
   expect tab.address() == link_from("Ann", ann)
   tab.set_storage_full(false)
   play(tab, "-")
@@ -197,7 +192,7 @@ test "a damaged entry stays where it is until there's room for its copy" {
   open_link(tab, "/?road=66")
   tab.set_storage_full(true)
   play(tab, "-")
-  expect tab.texts(role(:alert)) == [one_damaged, unsaved]
+  expect tab.texts(role(:alert)) == [one_damaged, unsaved_warning]
   expect tab.stored(:unsent, "friend/66/Ann") == cut_short
 }
 

@@ -1,18 +1,11 @@
-import test_tabs { BrowserTab, css, role, wait }
-import ./driver {
-  ann, choose, drive_road_66, logbook_of, open_still, play, reopen_road_66, start_road_66,
-  store_friend,
+import test_tabs { BrowserTab, TabStorageArea, css, role, wait }
+import ./testing/examples { ann, logbook_of, spoiled_entries }
+import ./testing/tabs {
+  choose, drive_road_66, open_still, open_with, opening_of, play, reopen_road_66, roads_listed,
+  start_road_66, store_friend, unsaved_warning,
 }
-import ./rules/saved_own_trips { spoiled }
 
 with test_tabs
-
-// The exit, the film and the score that a road opens with.
-fn opening_of(tab: BrowserTab, number: Int) -> Text {
-  tab.visit("/?road={number}")
-  wait(2s)
-  tab.texts(css(".exit-number, .film h3, .score")).join(", ")
-}
 
 test "once there's room again, the next move saves all that was unsaved" {
   set_time_limit(2m)
@@ -113,13 +106,6 @@ const one_damaged = `{"roads":[[66,["drive_past","drive_past","pull_in","take_ph
 
 const one_lost = "One trip was lost, because its entry in the logbook was damaged."
 
-fn open_with(text: Str, area: test_tabs.TabStorageArea = :unsent) -> BrowserTab {
-  tab = open_still("/")
-  tab.store(area, "logbook", text)
-  tab.reload()
-  tab
-}
-
 test "a damaged entry costs only its own trip" {
   set_time_limit(2m)
   tab = open_with(one_damaged)
@@ -137,11 +123,11 @@ test "a damaged entry costs only its own trip" {
 
 // A page reads JSON with the browser's parser, and the rules' own tests don't.
 test "the page counts each kind of damaged entry, even in an earlier version's logbook" {
-  text = "\{\"roads\":[[8,[]],{spoiled.join(",")},[66,[]]]}"
+  text = "\{\"roads\":[[8,[]],{spoiled_entries.join(",")},[66,[]]]}"
   tab = open_with(text, area: each(:unsent, :local))
   expect tab.texts(role(:alert))
     == ["16 trips were lost, because their entries in the logbook were damaged."]
-  expect tab.texts(css("nav a strong")) == ["Road 66", "Road 8"]
+  expect roads_listed(tab) == ["Road 66", "Road 8"]
 }
 
 test "when the whole logbook is unreadable, the page says so, and a new trip is kept" {
@@ -157,8 +143,7 @@ test "when the whole logbook is unreadable, the page says so, and a new trip is 
 }
 
 test "a loss is still told while storage is full, and until any tab has saved" {
-  tab = open_with(one_damaged)
-  tab.visit("/?road=66")
+  tab = open_with(one_damaged, address: "/?road=66")
   tab.set_storage_full(true)
   play(tab, "-")
   expect tab.count(role(:alert)) == 2 and tab.stored(:unsent, "logbook") == one_damaged
@@ -186,8 +171,7 @@ test "nothing that can be pressed drops or shortens a saved trip" {
     ("/?road=9", "Drive past"),
     ("/?road=9", "Turn sound off"),
   )
-  tab = open_with(logbook_of(many_trips + [(9, "")]))
-  tab.visit(address)
+  tab = open_with(logbook_of(many_trips + [(9, "")]), address: address)
   wait(2s)
   choose(tab, button)
   expect has_saved(tab, many_trips)
@@ -195,8 +179,7 @@ test "nothing that can be pressed drops or shortens a saved trip" {
 }
 
 test "setting out on a new road keeps an old trip's unsaved moves" {
-  tab = open_with(logbook_of(many_trips))
-  tab.visit("/?road=66")
+  tab = open_with(logbook_of(many_trips), address: "/?road=66")
   tab.set_storage_full(true)
   play(tab, "-")
   tab.click("Front page")
@@ -227,7 +210,7 @@ fn delete_and_drive(sleeper: BrowserTab, road: Int, plan: Str) {
   fresh = open_still("/?road={road}", browser: "fresh")
   choose(fresh, "Hit the road")
   play(fresh, plan)
-  for area in [test_tabs.TabStorageArea.local, :unsent] {
+  for area in [TabStorageArea.local, :unsent] {
     for key in sleeper.stored_keys(area) + fresh.stored_keys(area) {
       sleeper.store(area, key, fresh.stored(area, key), is_heard: false)
     }
@@ -271,8 +254,7 @@ test "losing only the logbook's mark counts as deletion, so unsaved moves go wit
   tab.set_storage_full(true)
   play(tab, "--")
   expect tab.is_visible("Exit 9")
-  expect tab.texts(role(:alert))
-    == ["Your latest moves couldn't be saved in this browser. A reload will lose them."]
+  expect tab.texts(role(:alert)) == [unsaved_warning]
   tab.set_storage_full(false)
   [mark] = tab.stored_keys(:unsent).filter(key => key.starts_with("logbook.mark/"))
     else panic("a new logbook has one mark")

@@ -1,7 +1,6 @@
-import ./driver { moves_of }
-import ./rules/challenge { challenge_by }
 import ./rules/road { RoadNumber, deal }
 import ./rules/trip { Move, replay }
+import ./testing/examples { challenge_by, moves_of }
 
 // On road 66, Aunt Prudence scores 45 and the Old Trucker 53.
 fn ending(plan: Str) -> (Text, Text) {

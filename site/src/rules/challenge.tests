@@ -1,16 +1,5 @@
-import ../driver { moves_of }
+import ../testing/examples { finished_trip, moves_of }
 import ./trip { Move, replay }
-
-// The plan is written as for `driver.play`.
-pub fn challenge_by(name: Str, plan: Str, road: RoadNumber = 66) -> Challenge {
-  trip = replay(deal(road), moves_of(plan))
-  challenge_from(road, Name.of(name) else panic("it's no name"), trip) else panic("it isn't over")
-}
-
-// Whatever the moves, this drives on to the end.
-pub fn finished_trip(road: RoadNumber, moves: [Move]) -> Trip {
-  replay(deal(road), moves + [Move.leave] + moves_of("-".repeat(exit_count)))
-}
 
 test "a name has 1 to 12 characters, however many bytes they take, and no space at its ends" {
   character = each("a", "ë", "e\u{308}", "🦞", "🇳🇴")

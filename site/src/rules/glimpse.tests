@@ -1,4 +1,4 @@
-import ../driver { ann, moves_of }
+import ../testing/examples { ann, moves_of }
 import ./road { deal }
 import ./trip { Move, replay }
 

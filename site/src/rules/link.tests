@@ -1,6 +1,6 @@
 import unicode
-import ../driver { ann }
-import ./challenge { challenge_by, challenge_from, finished_trip }
+import ../testing/examples { ann, challenge_by, finished_trip }
+import ./challenge { challenge_from }
 import ./trip { Move }
 
 test "a code never changes, since links that have been sent rely on that" {

@@ -1,4 +1,5 @@
-import ./challenge { challenge_from, finished_trip }
+import ../testing/examples { finished_trip }
+import ./challenge { challenge_from }
 import ./trip { Move, replay }
 
 type FewRoads = Int where 1 <= it <= 4

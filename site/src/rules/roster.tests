@@ -1,6 +1,5 @@
-import ../driver { ann, bo }
-import ./challenge { challenge_by }
-import ./saved_friends { entry_of, read_entries }
+import ../testing/examples { ann, bo, challenge_by, entry_of }
+import ./saved_friends { read_entries }
 
 test "a road has its own friends, who are known by their exact names and listed in order" {
   var roster = Roster(read_entries([]))

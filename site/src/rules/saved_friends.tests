@@ -1,7 +1,4 @@
-import ../driver { ann, bo }
-import ./challenge { challenge_by }
-
-pub fn entry_of(challenge: Challenge) -> (Text, Text) { (key_of(challenge), text_of(challenge)) }
+import ../testing/examples { ann, bo, challenge_by, entry_of }
 
 test "an entry never changes, since saved trips rely on that" {
   outcomes = List.filled(6, `"photographed"`) + List.filled(10, `"unreached"`)

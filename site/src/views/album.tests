@@ -1,7 +1,7 @@
 import test_tabs { BrowserTab, css, role, wait }
-import ../driver {
-  ann, bo, choose, cy, link_from, open_link, play, reopen_road, reopen_road_66, send_challenge,
-  start_road_66,
+import ../testing/examples { ann, bo, hal, link_from }
+import ../testing/tabs {
+  choose, open_link, play, reopen_road, reopen_road_66, send_challenge, start_road_66,
 }
 
 with test_tabs
@@ -116,7 +116,7 @@ fn totals(tab: BrowserTab) -> Text { tab.texts(css(".total h2, .total strong")).
 
 test "each friend has a line under the headline, and photos and a total beside Prudence's" {
   set_time_limit(3m)
-  tab = reopen_road_66(cy[..cy.size - 1])
+  tab = reopen_road_66(hal[..hal.size - 1])
   for link in [link_from("Bo", bo), link_from("Ann", ann)] { open_link(tab, link) }
 
   play(tab, "P")
@@ -136,10 +136,10 @@ test "each friend has a line under the headline, and photos and a total beside P
 
   // A link carries only its sender's trip.
   anns_tab = reopen_road(66, ann, browser: "Ann's")
-  open_link(anns_tab, send_challenge(tab, "Cy"))
-  expect anns_tab.texts(css(".races p")) == ["You beat Cy by 2 stars"]
+  open_link(anns_tab, send_challenge(tab, "Hal"))
+  expect anns_tab.texts(css(".races p")) == ["You beat Hal by 2 stars"]
   expect totals(anns_tab)
-    == "Your album, 50 stars, Aunt Prudence, 45 stars, Cy, 48 stars, The Old Trucker, 53 stars"
+    == "Your album, 50 stars, Aunt Prudence, 45 stars, Hal, 48 stars, The Old Trucker, 53 stars"
 }
 
 test "your own link adds nobody, but your trip under another name does" {

@@ -1,6 +1,7 @@
 import json
 import test_tabs { BrowserTab, TestColor, css, open_tab, wait }
-import ../driver { choose, moves_of, play, reopen_road_66, start_road_66 }
+import ../testing/examples { moves_of }
+import ../testing/tabs { choose, play, reopen_road_66, start_road_66 }
 
 with test_tabs
 

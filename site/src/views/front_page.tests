@@ -1,28 +1,19 @@
 import test_tabs { BrowserTab, css, role, wait }
-import ../driver {
-  ann, bo, choose, cy, from_flo, link_from, logbook_of, open_link, open_still, play, reopen_road_66,
-  store_friend,
+import ../testing/examples { ann, bo, from_flo, hal, link_from, logbook_of }
+import ../testing/tabs {
+  choose, open_link, open_still, open_with, play, reopen_road_66, roads_listed, store_friend,
 }
 
 with test_tabs
 
 // Road 66 was begun first and is at exit 9. After it come this many roads, from 101 up.
-fn open_with_later_roads(count: Int) -> BrowserTab {
-  tab = open_still("/")
-  tab.store(
-    :unsent,
-    "logbook",
-    logbook_of([(66, "--P")] + List.filled_by(count, i => (101 + i, ""))),
-  )
-  tab.reload()
-  tab
+fn later_roads(count: Int) -> Text {
+  logbook_of([(66, "--P")] + List.filled_by(count, i => (101 + i, "")))
 }
-
-fn roads_listed(tab: BrowserTab) -> List<Text> { tab.texts(css("nav a strong")) }
 
 test "four trips are listed, and twenty older ones with each press, newest first" {
   set_time_limit(2m)
-  tab = open_with_later_roads(24)
+  tab = open_with(later_roads(24))
   choose(tab, "Hit the road")
   newest = tab.address().replace("/?road=", "Road ")
   all = [newest] + List.filled_by(24, i => "Road {124 - i}") + ["Road 66"]
@@ -41,14 +32,14 @@ test "four trips are listed, and twenty older ones with each press, newest first
 
 test "the button is there only while there are more trips" {
   (trips, presses) = each((4, 0), (5, 1), (24, 1))
-  tab = open_with_later_roads(trips - 1)
+  tab = open_with(later_roads(trips - 1))
   for _ in 0..presses { tab.click("Older trips") }
 
   expect roads_listed(tab).size == trips and not tab.is_visible("Older trips")
 }
 
 test "a long list doesn't stretch the picture" {
-  tab = open_with_later_roads(50)
+  tab = open_with(later_roads(50))
   tab.resize(1280, 800)
   tab.click("Older trips")
   tab.click("Older trips")
@@ -59,8 +50,7 @@ test "a long list doesn't stretch the picture" {
 // Road 4 is a perfect 54 that Prudence ties, and road 8 is 35 to her 51.
 test "the record counts each finished trip once, and leaves out anyone with nothing counted" {
   set_time_limit(2m)
-  tab = open_still("/")
-  tab.store(:unsent, "logbook", logbook_of([(66, cy), (4, "PP-----PPP-P"), (8, "PPPPPP")]))
+  tab = open_with(logbook_of([(66, hal), (4, "PP-----PPP-P"), (8, "PPPPPP")]))
   for link in [link_from("Bo", bo), link_from("Ann", ann), link_from("Ann", ann)] {
     open_link(tab, link)
   }
@@ -95,7 +85,7 @@ const zoe = "---P-PP-PP----P"
 
 // Opens each of these links on road 66, where the player has 48 stars, and then the front page.
 fn front_page_after(links: [Text]) -> BrowserTab {
-  tab = reopen_road_66(cy)
+  tab = reopen_road_66(hal)
   take_up(tab, links)
   tab
 }
@@ -156,7 +146,7 @@ fn all_stored(tab: BrowserTab) -> List<(Text, Text?)> {
 test "each road has its own top friend, older ones too, and looking changes no trip" {
   set_time_limit(2m)
   tab = front_page_after([link_from("Ann", ann), link_from("Bo", bo)])
-  tab.store(:unsent, "logbook", logbook_of([(66, cy), (8, bo), (1, bo), (2, bo), (3, bo)]))
+  tab.store(:unsent, "logbook", logbook_of([(66, hal), (8, bo), (1, bo), (2, bo), (3, bo)]))
   open_link(tab, link_from("Bo", "----------PPPPPP", road: 8))
   before = all_stored(tab)
   tab.click("Front page")
@@ -169,10 +159,10 @@ test "each road has its own top friend, older ones too, and looking changes no t
 
 test "a road that's under way has no top friend until the trip is over" {
   set_time_limit(2m)
-  tab = reopen_road_66(cy[..each(0, cy.size - 1)])
+  tab = reopen_road_66(hal[..each(0, hal.size - 1)])
   take_up(tab, [link_from("Ann", ann)])
   expect lines_of(tab, 66) is [only] and only.starts_with("Under way")
-  tab.store(:unsent, "logbook", logbook_of([(66, cy)]))
+  tab.store(:unsent, "logbook", logbook_of([(66, hal)]))
   expect lines_of(tab, 66) == ["48 stars to Prudence's 45", "Top friend: Ann, with 50 stars"]
 }
 

@@ -1,7 +1,9 @@
 import test_tabs { BrowserTab, css, wait }
-import ../driver {
-  ann, choose, mirror_of, play, reopen_road, reopen_road_66, start_road_66, store_friend,
+import ../testing/examples { ann }
+import ../testing/tabs {
+  choose, mirror_of, play, reopen_road, reopen_road_66, start_road_66, store_friend,
 }
+import ../testing/windows { roomy_windows }
 
 with test_tabs
 
@@ -61,7 +63,7 @@ test "with any number of friends, the mirror covers nothing, and the choices sho
   tab = with_friends("---Ps", names)
   tab.set_storage_full(true)
   play(tab, "-")
-  for (width, height) in [(340, 640), (390, 800), (600, 700), (844, 390), (920, 640), (1280, 720)] {
+  for (width, height) in roomy_windows {
     tab.resize(width, height)
     mirror = tab.bounding_box(css(".mirror"))
     (stage, dashboard) = (tab.bounding_box(css(".stage")), tab.bounding_box(css(".dashboard")))

@@ -1,5 +1,9 @@
 import test_tabs { BrowserTab, css, role, wait }
-import ../driver { ann, choose, link_from, open_still, play, reopen_road_66, start_road_66 }
+import ../testing/examples { ann, link_from }
+import ../testing/tabs {
+  choose, open_still, open_with, play, reopen_road_66, start_road_66, unsaved_warning,
+}
+import ../testing/windows { all_windows, roomy_windows }
 
 with test_tabs
 
@@ -17,8 +21,7 @@ test "the warning says what a reload would cost, and goes once the moves are sav
   tab = start_road_66()
   tab.set_storage_full(true)
   play(tab, "-")
-  expect tab.texts(role(:alert))
-    == ["Your latest moves couldn't be saved in this browser. A reload will lose them."]
+  expect tab.texts(role(:alert)) == [unsaved_warning]
   tab.set_storage_full(false)
   tab.press("left")
   expect tab.count(role(:alert)) == 0
@@ -28,7 +31,7 @@ test "with the warning on, both choices still show without scrolling" {
   tab = reopen_road_66("ssP--------")
   tab.set_storage_full(true)
   play(tab, "-")
-  for (width, height) in [(340, 640), (390, 800), (844, 390), (920, 640), (1280, 720)] {
+  for (width, height) in roomy_windows {
     tab.resize(width, height)
     choices = tab.bounding_box(css(".choices"))
     expect tab.bounding_box(role(:alert)).y == 0.0 and choices.y + choices.height <= F64(height)
@@ -36,9 +39,8 @@ test "with the warning on, both choices still show without scrolling" {
 }
 
 test "on a small phone, the front page opens with the news of a loss in view" {
-  tab = open_still("/")
+  tab = open_with(`{"roads":[[8,[]],[7,["reverse"]]]}`)
   tab.resize(340, 560)
-  tab.store(:unsent, "logbook", `{"roads":[[8,[]],[7,["reverse"]]]}`)
   tab.visit(each("/", "/?road=7"))
   wait(1s)
   expect tab.bounding_box(role(:alert)).y == 0.0
@@ -56,9 +58,7 @@ test "on a small phone, the front page opens with the challenger, or the news of
 }
 
 test "the keys drive under a notice, though nothing has the focus" {
-  tab = open_still("/")
-  tab.store(:unsent, "logbook", `{"roads":[[66,["drive_past"]],[7,["reverse"]]]}`)
-  tab.visit("/?road=66")
+  tab = open_with(`{"roads":[[66,["drive_past"]],[7,["reverse"]]]}`, address: "/?road=66")
   wait(1s)
   expect tab.count(role(:alert)) == 1
   tab.press("left")
@@ -66,14 +66,9 @@ test "the keys drive under a notice, though nothing has the focus" {
   expect tab.is_visible("Exit 7")
 }
 
-// There's at least one for each layout in the style sheets.
-const windows = [
-  (320, 480), (340, 640), (568, 320), (600, 700), (844, 390), (920, 640), (1280, 800),
-]
-
 // Returns the windows in which an alert lies over the screen, or runs off the side.
 fn windows_with_a_clash(tab: BrowserTab) -> List<(Int, Int)> {
-  windows.filter(((width, height)) => {
+  all_windows.filter(((width, height)) => {
     tab.resize(width, height)
     screen = tab.bounding_box(css("main"))
     tab.bounding_boxes(role(:alert)).any(it => it.overlaps(screen) or it.x + it.width > F64(width))

@@ -1,7 +1,8 @@
 import test_tabs { BrowserTab, TestColor, becomes_true, css, open_tab, role }
 import ../art/drawing { scatter }
-import ../driver { ann, drive_road_66, link_from, reopen_road_66, send_challenge }
-import ./picture { Picture, read_png }
+import ../testing/examples { ann, link_from }
+import ../testing/picture { Picture, read_png }
+import ../testing/tabs { drive_road_66, reopen_road_66, send_challenge }
 
 with test_tabs
 

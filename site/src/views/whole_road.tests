@@ -1,7 +1,7 @@
-import test_tabs { BrowserTab, TestColor, css, wait }
-import ../driver {
-  ann, bo, cy, drive_road_66, from_ann, link_from, logbook_of, open_link, open_still, reopen_road,
-  reopen_road_66, store_friend,
+import test_tabs { BrowserTab, css, wait }
+import ../testing/examples { ann, bo, from_ann, hal, link_from, logbook_of }
+import ../testing/tabs {
+  drive_road_66, open_link, open_with, reopen_road, reopen_road_66, store_friend,
 }
 
 with test_tabs
@@ -107,7 +107,7 @@ fn marks_in_row(tab: BrowserTab, row: Int) -> Text {
 
 test "each friend has a column in the table and a row in the chart, even one who joins later" {
   set_time_limit(2m)
-  tab = reopen_road_66(cy)
+  tab = reopen_road_66(hal)
   tab.resize(1200, 2000)
   open_link(tab, link_from("Bo", bo))
   tab.click("Every exit, as a table")
@@ -124,7 +124,7 @@ test "each friend has a column in the table and a row in the chart, even one who
 }
 
 test "friends may have the names of the table's other columns" {
-  tab = reopen_road_66(cy)
+  tab = reopen_road_66(hal)
   for name in ["Prudence", "mile"] { store_friend(tab, name, bo) }
 
   tab.click("Every exit, as a table")
@@ -135,9 +135,8 @@ test "friends may have the names of the table's other columns" {
 // At two pixels for each of the page's, this chart would be taller than the largest canvas.
 test "with 150 friends, the chart still has its last rows" {
   set_time_limit(3m)
-  tab = open_still("/")
+  tab = open_with(logbook_of([(66, hal)]))
   tab.resize(600, 800, pixel_ratio: 2.0)
-  tab.store(:unsent, "logbook", logbook_of([(66, cy)]))
   for number in 1..=150 {
     store_friend(tab, "Friend {number}", if number == 150 { ann } else { bo })
   }
