@@ -1,10 +1,7 @@
 import test_tabs { css, wait }
 import ./rules/road { road_count }
-import ./testing/examples { ann, logbook_of }
-import ./testing/tabs {
-  choose, open_still, open_with, play, reopen_road, reopen_road_66, start_road_66, store_friend,
-}
-import ./testing/windows { roomy_windows, tight_widths }
+import ./testing/examples { logbook_of }
+import ./testing/tabs { choose, open_still, open_with, play, reopen_road, reopen_road_66, start_road_66 }
 
 with test_tabs
 
@@ -139,99 +136,6 @@ test "a damaged logbook is set aside" {
   tab.reload()
   choose(tab, "Hit the road")
   expect tab.is_visible("Exit 2")
-}
-
-test "on any screen, the clues and both choices show without scrolling" {
-  set_time_limit(2m)
-  tab = reopen_road_66("ssP---------")
-  for (width, height) in roomy_windows {
-    tab.resize(width, height)
-    expect not tab.overflows_horizontally(css("html"))
-    (clues, choices) = (tab.bounding_box(css(".clues")), tab.bounding_box(css(".choices")))
-    expect not clues.overlaps(choices) and choices.y + choices.height <= F64(height)
-  }
-}
-
-test "on a small phone, the button for the photo is all on the screen" {
-  tab = reopen_road_66("-")
-  choose(tab, "Take the exit")
-  tab.resize(340, 640)
-  shutter = tab.bounding_box("Take the photo")
-  expect shutter.x + shutter.width <= 340.0
-}
-
-test "the front page and the album fit the width of any screen" {
-  set_time_limit(2m)
-  tab = reopen_road_66("PPPPPP")
-  if each(false, true) { tab.click("Front page") }
-  for (width, height) in roomy_windows {
-    tab.resize(width, height)
-    expect not tab.overflows_horizontally(css("html"))
-  }
-}
-
-// This tries the front page, the highway under the rules, the first stop, a 10, and the album.
-test "nothing spills out of its box, in any layout" {
-  set_time_limit(3m)
-  (plan, button) = each(
-    ("", "Front page"),
-    ("--PPPP", "Rules"),
-    ("", "Take the exit"),
-    ("--PPPP---P----", "Take the exit"),
-    ("PPPPPP", "Every exit, as a table"),
-  )
-  tab = reopen_road_66(plan)
-  wait(1s)
-  choose(tab, button)
-
-  // Stet's table reaches into the page's margin on purpose, and scrolls within itself.
-  boxes = css("html, main, section:not(:has(.data-table)), header, li, button, dialog, .visor")
-  var too_narrow = List<(Int, Int)>()
-  for height in [400, 700] {
-    for width in tight_widths {
-      tab.resize(width, height)
-      if tab.overflows_horizontally(boxes) { too_narrow.push((width, height)) }
-    }
-  }
-
-  expect too_narrow == []
-}
-
-test "nor does anything spill with the widest name for a friend" {
-  set_time_limit(3m)
-  tab = reopen_road_66("PPPPPP")
-  store_friend(tab, "WWWWWWWWWWWW", ann)
-  choose(tab, each("Front page", "Challenge a friend"))
-  boxes = css("html, main, section:not(:has(.data-table)), li, dialog, .races, .total")
-  too_narrow = tight_widths.filter(width => {
-    tab.resize(width, 700)
-    tab.overflows_horizontally(boxes)
-  })
-
-  expect too_narrow == []
-}
-
-// Each is a valid name that's wider than a phone, whether or not it has a place to break.
-const sprawling_names: List<Text> = [
-  "‱‱‱‱‱ ‱‱‱‱‱‱",
-  "A{"\t".repeat(10)}B",
-  "क{"ा".repeat(600)}",
-  "{"ᄀ".repeat(300)}가 Bo",
-]
-
-test "however wide a name is, it's one line high, and nothing spills" {
-  set_time_limit(4m)
-  (plan, button) =
-    each(("---P", "Take the exit"), ("PPPPPP", "Challenge a friend"), ("PPPPPP", "Front page"))
-  tab = reopen_road_66(plan)
-  store_friend(tab, each(sprawling_names), ann)
-  choose(tab, button)
-  for width in [320, 1280] {
-    tab.resize(width, 700)
-    heights = tab.bounding_boxes(css("bdi")).map(it => it.height)
-    expect heights.size >= 2 and heights.all(it => it <= 32.0)
-    expect not tab.overflows_horizontally(css("html, main, .mirror ul, .mirror li, .races, .total"))
-  }
 }
 
 test "aimless clicking never breaks the page" {

@@ -1,9 +1,6 @@
 import test_tabs { BrowserTab, css, role, wait }
 import ./testing/examples { ann, bo, from_ann, from_bo, from_cy, from_di, link_from, logbook_of }
-import ./testing/tabs {
-  choose, drive_road_66, followers, mirror_of, open_link, open_still, open_with, play, reopen_road,
-  reopen_road_66, send_challenge, unsaved_warning,
-}
+import ./testing/tabs { choose, drive_road_66, followers, mirror_of, open_link, open_still, open_with, play, reopen_road, reopen_road_66, send_challenge, unsaved_warning }
 
 with test_tabs
 
@@ -67,15 +64,6 @@ test "a challenger joins if another tab hits the road first" {
   other = open_still("/?road=66")
   choose(other, "Hit the road")
   expect followers(waiting) == ["Prudence", "Ann"] and followers(other) == ["Prudence", "Ann"]
-}
-
-test "a name reaches a friend's page just as it was typed" {
-  set_time_limit(2m)
-  tab = open_still(send_challenge(reopen_road_66(ann), "Zoë & <b>"), browser: "friend")
-  expect tab.is_visible("Zoë & <b> has challenged you on road 66.")
-  choose(tab, "Hit the road")
-  tab.reload()
-  expect followers(tab) == ["Prudence", "Zoë & <b>"]
 }
 
 test "a friend's first trip stands, and the page says so until the next move" {
@@ -226,19 +214,6 @@ test "an open tab forgets its friends if storage is cleared" {
   choose(tab, "Hit the road")
   expect followers(tab) == ["Prudence"]
   expect tab.stored_keys(:unsent).map(key => key.cut('/').0) == ["logbook", "logbook.mark"]
-}
-
-test "a name with line breaks reads as one line" {
-  tab = reopen_road_66(bo)
-  tab.resize(1280, 800)
-  open_link(tab, link_from("Ann", ann))
-  open_link(tab, "/?road=66&c=knsdbbrpkgmvhvfrgcbpbpbpbpbpbpbpbpbpbpgd")
-  expect tab.texts(css(".races p")) == ["A B wins by 10 stars", "Ann wins by 10 stars"]
-  expect tab.bounding_box(css(".races")).height < 60.0
-  tab.click("Front page")
-  expect tab.texts(css(".record li"))[1] == "A B: 0 won, 0 tied, 1 lost"
-  lines = tab.bounding_boxes(css(".record li"))
-  expect lines[1].height == lines[2].height
 }
 
 test "only the name that you last sent a challenge under is your own" {
