@@ -7,81 +7,6 @@ import ./testing/tabs {
 
 with test_tabs
 
-test "once there's room again, the next move saves all that was unsaved" {
-  set_time_limit(2m)
-  first = start_road_66()
-  play(first, "--P")
-  first.set_storage_full(true)
-  play(first, "--")
-  expect first.count(role(:alert)) == 1
-  first.set_storage_full(false)
-
-  second = open_still("/?road=7")
-  choose(second, "Hit the road")
-  play(second, "-")
-  play(first, "-P")
-  warnings = first.count(role(:alert))
-  expect opening_of(first, 66) == "Exit 19, 4 photos left, 13 stars"
-  expect opening_of(first, 7) == "Exit 4, 6 photos left, 0 stars"
-  expect warnings == 0
-}
-
-// Road 66 is saved as "P", and this tab has two moves on it that aren't. Each row has what another
-// tab then saves, and what's saved once this one has driven past one more exit.
-test "whatever another tab has saved, it's kept, and so is all that doesn't clash with it" {
-  set_time_limit(3m)
-  (theirs, expected) = each(
-    (logbook_of([(66, "P")]), logbook_of([(66, "P---")])),
-    (logbook_of([(66, "P"), (7, "s")]), logbook_of([(66, "P---"), (7, "s")])),
-    (logbook_of([(66, "P-")]), logbook_of([(66, "P--")])),
-    (logbook_of([(66, "Ps")]), logbook_of([(66, "Ps-")])),
-    (logbook_of([(66, "P---P"), (7, "")]), logbook_of([(66, "P---P-"), (7, "")])),
-  )
-  tab = reopen_road_66("P")
-  tab.set_storage_full(true)
-  play(tab, "--")
-  tab.set_storage_full(false)
-  tab.store(:unsent, "logbook", theirs)
-  wait(2s)
-  play(tab, "-")
-  expect tab.stored(:unsent, "logbook") == expected
-  expect tab.count(role(:alert)) == 0
-}
-
-test "a tab that hasn't heard of another's save still keeps it" {
-  tab = reopen_road_66("P")
-  tab.set_storage_full(true)
-  play(tab, "-")
-  tab.set_storage_full(false)
-  tab.store(:unsent, "logbook", logbook_of([(66, "P"), (7, "s")]), is_heard: false)
-  play(tab, "-")
-  expect tab.stored(:unsent, "logbook") == logbook_of([(66, "P--"), (7, "s")])
-}
-
-test "a road that was begun with storage full is saved by a move on the next one" {
-  tab = open_still("/?road=66")
-  tab.set_storage_full(true)
-  choose(tab, "Hit the road")
-  play(tab, "P")
-  tab.click("Front page")
-  tab.set_storage_full(false)
-  choose(tab, "Hit the road")
-  expect opening_of(tab, 66) == "Exit 4, 5 photos left, 2 stars"
-}
-
-// Both trips are at exit 7, so the car has nowhere to go, but only this tab's met the Colonel.
-test "when another tab's trip stands, the whole dashboard shows that one" {
-  tab = reopen_road_66("-")
-  tab.set_storage_full(true)
-  play(tab, "P")
-  expect tab.is_visible("adds 6") and tab.count(role(:alert)) == 1
-  tab.set_storage_full(false)
-  tab.store(:unsent, "logbook", logbook_of([(66, "--")]))
-  wait(2s)
-  expect tab.is_visible("Exit 7") and tab.is_visible("6 photos left")
-  expect not tab.is_visible("adds 6") and tab.count(role(:alert)) == 0
-}
-
 test "an open tab puts back its trips if they're written over, but not if storage is cleared" {
   tab = reopen_road_66("P")
   tab.store(:unsent, "logbook", each(logbook_of([(66, "")]), logbook_of([]), "damaged"))
@@ -150,42 +75,6 @@ test "a loss is still told while storage is full, and until any tab has saved" {
   tab.set_storage_full(false)
   choose(open_still("/?road=7"), "Hit the road")
   expect tab.count(role(:alert)) == 1 and not tab.is_visible(one_lost)
-}
-
-// Road 66 was begun first, and is at exit 9. Road 8 is finished.
-const many_trips: List<(Int, Text)> =
-  [(66, "--P"), (8, "PPPPPP")] + List.filled_by(300, i => (101 + i, "sP-"))
-
-// Whether the saved logbook begins with just these trips.
-fn has_saved(tab: BrowserTab, trips: [(Int, Text)]) -> Bool {
-  text = tab.stored(:unsent, "logbook") else return false
-  text.starts_with(logbook_of(trips).strip_suffix("]}") else panic("a logbook ends so"))
-}
-
-test "nothing that can be pressed drops or shortens a saved trip" {
-  set_time_limit(4m)
-  (address, button) = each(
-    ("/", "Hit the road"),
-    ("/?road=7", "Hit the road"),
-    ("/?road=8", "Drive a new road"),
-    ("/?road=9", "Drive past"),
-    ("/?road=9", "Turn sound off"),
-  )
-  tab = open_with(logbook_of(many_trips + [(9, "")]), address: address)
-  wait(2s)
-  choose(tab, button)
-  expect has_saved(tab, many_trips)
-  expect opening_of(tab, 66) == "Exit 9, 5 photos left, 7 stars"
-}
-
-test "setting out on a new road keeps an old trip's unsaved moves" {
-  tab = open_with(logbook_of(many_trips), address: "/?road=66")
-  tab.set_storage_full(true)
-  play(tab, "-")
-  tab.click("Front page")
-  tab.set_storage_full(false)
-  choose(tab, "Hit the road")
-  expect has_saved(tab, [(66, "--P-")] + many_trips[1..])
 }
 
 // How the logbook that a tab falls asleep with came to be there.

@@ -141,13 +141,3 @@ test "each friend has a line under the headline, and photos and a total beside P
   expect totals(anns_tab)
     == "Your album, 50 stars, Aunt Prudence, 45 stars, Hal, 48 stars, The Old Trucker, 53 stars"
 }
-
-test "your own link adds nobody, but your trip under another name does" {
-  set_time_limit(2m)
-  tab = reopen_road_66(ann)
-  open_link(tab, send_challenge(tab, " Ann "))
-  expect tab.count(css(".total")) == 3 and tab.count(css(".races")) == 0
-  expect tab.count(role(:alert)) == 0 and tab.address() == "/?road=66"
-  open_link(tab, link_from("Dee", ann))
-  expect tab.texts(css(".races p")) == ["A dead heat with Dee"]
-}

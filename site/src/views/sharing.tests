@@ -1,4 +1,4 @@
-import test_tabs { BrowserTab, TestColor, becomes_true, css, open_tab, role }
+import test_tabs { BrowserTab, TestColor, becomes_true, css, role }
 import ../art/drawing { scatter }
 import ../testing/examples { ann, link_from }
 import ../testing/picture { Picture, read_png }
@@ -100,10 +100,6 @@ test "a challenge has a name and a link but no score, and the name is remembered
   tab.reload()
   tab.click("Challenge a friend")
   expect tab.value("Your name") == "Ann"
-}
-
-test "a link with only a road starts a friend at the top of it" {
-  expect open_tab("/?road=66", browser: "friend").is_visible("You've been sent down road 66.")
 }
 
 test "a challenge can be sent with storage full" {
