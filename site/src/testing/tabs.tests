@@ -2,7 +2,7 @@
 // stores. Plans are written as examples.tests says.
 import test_tabs { BrowserTab, TabStorageArea, css, open_blank_tab, wait }
 import ../rules/road { RoadNumber }
-import ./examples { challenge_by, entry_of, logbook_of }
+import ./examples { ann, bo, challenge_by, entry_of, link_from, logbook_of }
 
 pub const unsaved_warning =
   "Your latest moves couldn't be saved in this browser. A reload will lose them."
@@ -94,6 +94,14 @@ pub fn followers(tab: BrowserTab) -> List<Text> { tab.texts(css(".mirror bdi")) 
 pub fn store_friend(tab: BrowserTab, name: Str, plan: Str, road: RoadNumber = 66) {
   (key, text) = entry_of(challenge_by(name, plan, road: road))
   tab.store(:unsent, key, text)
+}
+
+// Leaves the car at exit 4 of road 66, with both friends saved.
+pub fn with_ann_and_bo() -> BrowserTab {
+  tab = reopen_road_66("-")
+  for link in [link_from("Ann", ann), link_from("Bo", bo)] { open_link(tab, link) }
+
+  tab
 }
 
 // The exit, the film and the score that a road opens with.
