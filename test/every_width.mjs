@@ -1,9 +1,9 @@
 #!/usr/bin/env node
 // No screen runs off either side, at font sizes from 16 to 24 and from 320 pixels wide. A layout is
 // tightest where it begins, so this tries each width that the style sheets name.
-import { expectSoon, openBrowser } from "./chromium.mjs";
-import { fromAnn, linkFrom, sixPhotos } from "./road_66.mjs";
-import { expectToFit } from "./width.mjs";
+import { expectSoon, openBrowser } from "./helpers/chromium.mjs";
+import { fromAnn, linkFrom, photos } from "./helpers/road_66.mjs";
+import { expectToFit } from "./helpers/width.mjs";
 
 const tab = await openBrowser("player");
 
@@ -36,14 +36,14 @@ await tab.choose("Hit the road", "Take the exit");
 await tab.visit(fromAnn);
 await tab.waitFor("Take the photo");
 await expectAlwaysToFit("a stop", tallAndShort);
-await tab.choose(...sixPhotos.slice(1, -2));
+await tab.choose("Take the photo", ...photos(4));
 await tab.waitFor("Take the exit");
 await expectAlwaysToFit("the highway", tallAndShort);
 
 await tab.run(`document.querySelector("[aria-label=Rules]").click()`);
 await tab.waitFor("Back to the road");
 await expectAlwaysToFit("the rules");
-await tab.choose("Back to the road", ...sixPhotos.slice(-2));
+await tab.choose("Back to the road", ...photos(1));
 
 await tab.waitFor("Challenge a friend");
 await tab.run(`document.querySelector("summary").click()`);

@@ -1,9 +1,11 @@
 #!/usr/bin/env node
 // The page tests only pretend that storage is full. This fills a real browser's, then makes room.
-import { expectSoon, openBrowser } from "./chromium.mjs";
+import { expectSoon, openBrowser } from "./helpers/chromium.mjs";
+import { fromAnn } from "./helpers/road_66.mjs";
 
 const browser = await openBrowser("player");
 const warning = () => browser.texts("[role=alert]");
+const warnsOfLoss = async () => (await warning()).includes("A reload will lose");
 const fillStorage = () => browser.run(`
   for (let size = 1 << 23, ballast = ""; size > 0; size >>= 1) {
     try {
@@ -16,7 +18,7 @@ await browser.visit("/?road=66");
 await browser.choose("Hit the road", "Drive past");
 await fillStorage();
 await browser.choose("Drive past", "Take the exit");
-await expectSoon("the warning", async () => (await warning()).includes("A reload will lose"), true);
+await expectSoon("the warning", warnsOfLoss, true);
 
 await browser.run(`localStorage.removeItem("ballast")`);
 await browser.choose("Take the photo");
@@ -26,8 +28,8 @@ await expectSoon("the trip", () => browser.texts("nav span"), "Under way, with 5
 
 // A friend's trip is kept in the same way.
 await fillStorage();
-await browser.visit("/?road=66&c=dbqsvkmfdstbpmkhgcjtjt");
-await expectSoon("Ann's warning", async () => (await warning()).includes("A reload will lose"), true);
+await browser.visit(fromAnn);
+await expectSoon("Ann's warning", warnsOfLoss, true);
 await browser.run(`localStorage.removeItem("ballast")`);
 await browser.choose("Drive past");
 await expectSoon("Ann's warning, once there's room", warning, "");

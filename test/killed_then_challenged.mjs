@@ -2,8 +2,8 @@
 // A link saves its friend as the page opens, which may be before what a crash took has come back.
 // That mustn't cost a move, or an earlier friend.
 import { setTimeout as sleep } from "node:timers/promises";
-import { expectSoon, openBrowser } from "./chromium.mjs";
-import { fromAnn, fromBo } from "./road_66.mjs";
+import { expectSoon, openBrowser } from "./helpers/chromium.mjs";
+import { fromAnn, fromBo } from "./helpers/road_66.mjs";
 
 let browser = await openBrowser("player");
 const screen = () => browser.texts(".mirror bdi, .exit-number");
@@ -15,10 +15,8 @@ await sleep(7000);
 await browser.visit(fromAnn);
 await browser.choose("Drive past");
 await expectSoon("before the kill", screen, "Prudence, Ann, Exit 4");
-await sleep(2000);
-await browser.kill();
 
-browser = await openBrowser("player");
+browser = await browser.killAndReopen();
 await browser.visit(fromBo);
 await expectSoon("after the kill", screen, "Prudence, Ann, Bo, Exit 4");
 await browser.visit("/?road=66");

@@ -1,25 +1,21 @@
 #!/usr/bin/env node
 // The player's own link adds nobody, even if the browser was killed just after they sent it.
-import { setTimeout as sleep } from "node:timers/promises";
-import { expectSoon, openBrowser } from "./chromium.mjs";
-import { fromBo, fromCy, sendChallenge, sixPhotos } from "./road_66.mjs";
+import { expectSoon, openBrowser } from "./helpers/chromium.mjs";
+import { fromBo, fromCy, photos, sendChallenge } from "./helpers/road_66.mjs";
 
 let browser = await openBrowser("player");
 await browser.visit("/?road=66");
-await browser.choose("Hit the road", ...sixPhotos);
+await browser.choose("Hit the road", ...photos(6));
 await browser.waitFor("Challenge a friend");
 
 // The trip is on the disk after a quit, so the kill takes only the name.
-await browser.quit();
-browser = await openBrowser("player");
+browser = await browser.quitAndReopen();
 await browser.visit("/?road=66");
 await sendChallenge(browser, "Cy");
-await sleep(2000);
-await browser.kill();
 
-browser = await openBrowser("player");
+browser = await browser.killAndReopen();
 await browser.visit(fromCy);
-await expectSoon("the address", () => browser.run("location.search"), "?road=66");
+await expectSoon("the address", browser.search, "?road=66");
 const album = () => browser.texts("[role=alert], h1, .races p");
 await expectSoon("the album", album, "Aunt Prudence wins by 5 stars");
 await browser.visit("/");

@@ -1,49 +1,44 @@
 #!/usr/bin/env node
 // A kill takes localStorage back to some earlier time, and the page gets the rest back a moment
 // after it opens. Whichever time that is, each kind of link has to do as it does with nothing lost.
-import { setTimeout as sleep } from "node:timers/promises";
-import { expectSoon, openBrowser } from "./chromium.mjs";
-import { fromAnn, fromCy, linkFrom, sendChallenge, sixPhotos } from "./road_66.mjs";
+import { expectSoon, openBrowser, waitUntilSafeFromAKill } from "./helpers/chromium.mjs";
+import { fromAnn, fromCy, linkFrom, photos, sendChallenge } from "./helpers/road_66.mjs";
 
 const fromAnotherAnn = "/?road=66&c=dvbpnqnjdvbpngjngcjtjt";
 const firstStands = "Ann's first trip stands. This link has a different one.";
 
 const tab = await openBrowser("player");
-const stored = () => tab.run("JSON.stringify(localStorage)");
 const friends = ["Ann"];
 
 async function expectAlbum(what, notice) {
   const lines = friends.map((name) => `${name} wins by 10 stars`);
   const search = notice ? fromAnotherAnn.slice(1) : "?road=66";
-  const shown = async () =>
-    `${await tab.run("location.search")}: ${await tab.texts("[role=alert], .races p")}`;
+  const shown = async () => `${await tab.search()}: ${await tab.texts("[role=alert], .races p")}`;
   await expectSoon(what, shown, `${search}: ${(notice ? [notice, ...lines] : lines).join(", ")}`);
 }
 
 async function loseAllSince(earlier) {
-  await tab.visit("/icon.svg");
-  await expectSoon("leaving the page", () => tab.run("location.pathname"), "/icon.svg");
-  await tab.run(`localStorage.clear(); Object.assign(localStorage, ${earlier})`);
+  await tab.leavePage();
+  await tab.restore(earlier);
 }
 
-// Each new friend is saved two seconds before the next kill.
 async function expectToJoin(what, name) {
   friends.push(name);
   await expectAlbum(what);
-  await sleep(2000);
+  await waitUntilSafeFromAKill();
 }
 
 const times = { "the start": "{}" };
 await tab.visit("/?road=66");
-await tab.choose("Hit the road", ...sixPhotos.slice(0, -1));
-times["the last stop"] = await stored();
+await tab.choose("Hit the road", ...photos(5), "Take the exit");
+times["the last stop"] = await tab.stored();
 await tab.choose("Take the photo");
-times["the last photo"] = await stored();
+times["the last photo"] = await tab.stored();
 await sendChallenge(tab, "Cy");
-times["the challenge"] = await stored();
+times["the challenge"] = await tab.stored();
 await tab.visit(fromAnn);
 await expectAlbum("before any kill");
-await sleep(2000);
+await waitUntilSafeFromAKill();
 
 await tab.slowDown(200);
 for (const [time, earlier] of Object.entries(times)) {

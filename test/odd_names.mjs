@@ -1,6 +1,9 @@
 #!/usr/bin/env node
 // Wherever a friend's name is shown, it keeps to its line, and leaves the words around it alone.
-import { expectToSpoilNothing, tab } from "./names.mjs";
+import { expectSoon, openBrowser } from "./helpers/chromium.mjs";
+import {
+  driveForScreens, pictureAround, screensWith, settledPictureAround,
+} from "./helpers/names.mjs";
 
 const manyAccents = String.fromCodePoint(...Array.from({ length: 20 }, (_, it) => 0x300 + it));
 
@@ -14,5 +17,40 @@ const names = {
   "other scripts and fonts": "דן 🦞 سارة",
 };
 
-for (const [title, name] of Object.entries(names)) await expectToSpoilNothing(title, name);
+// This runs in the page. Each English letter or digit has to be to the right of the one before it.
+function linesOutOfOrder(lines) {
+  return [...document.querySelectorAll(lines)].filter((line) => {
+    const places = [];
+    const texts = document.createTreeWalker(line, NodeFilter.SHOW_TEXT);
+    while (texts.nextNode()) {
+      for (const { index } of texts.currentNode.data.matchAll(/[a-z0-9]/gi)) {
+        const range = new Range();
+        range.setStart(texts.currentNode, index);
+        range.setEnd(texts.currentNode, index + 1);
+        places.push(range.getBoundingClientRect().left);
+      }
+    }
+
+    return places.some((place, index) => place < places[index - 1]);
+  }).map((line) => line.innerText).join(", ");
+}
+
+const tab = await openBrowser("player");
+const trips = await driveForScreens(tab);
+
+const ordinary = {};
+for await (const [screen, lines] of screensWith(tab, trips, "Ann")) {
+  ordinary[screen] = await settledPictureAround(tab, lines);
+}
+
+// Apart from the lines that have the name, each screen has to look just as it does with Ann.
+for (const [title, name] of Object.entries(names)) {
+  for await (const [screen, lines] of screensWith(tab, trips, name)) {
+    const backwards = () => tab.run(`(${linesOutOfOrder})("${lines}")`);
+    await expectSoon(`what reads backwards in ${screen}, with ${title}`, backwards, "");
+    const rest = () => pictureAround(tab, lines);
+    await expectSoon(`the rest of ${screen}, with ${title}`, rest, ordinary[screen]);
+  }
+}
+
 await tab.kill();

@@ -1,14 +1,14 @@
 #!/usr/bin/env node
 // A frozen tab hears nothing until it wakes. By then the browser's data may have been deleted, and
 // another tab may have begun a trip.
-import { expectSoon, openBrowser } from "./chromium.mjs";
-import { fromAnn, sixPhotos } from "./road_66.mjs";
+import { expectSoon, openBrowser } from "./helpers/chromium.mjs";
+import { fromAnn, photos } from "./helpers/road_66.mjs";
 
 // Returns a frozen tab that has finished road 66 with Ann, and a second tab.
 async function fallAsleep(profile) {
   const sleeper = await openBrowser(profile);
   await sleeper.visit("/?road=66");
-  await sleeper.choose("Hit the road", ...sixPhotos);
+  await sleeper.choose("Hit the road", ...photos(6));
   await sleeper.visit(fromAnn);
   await expectSoon("Ann", () => sleeper.texts(".races p"), "Ann wins by 10 stars");
   await sleeper.visit("/");

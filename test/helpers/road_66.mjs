@@ -1,8 +1,9 @@
 // The trip and the links that several of the scripts use.
 import { crc32 } from "node:zlib";
 
-// Photographing the first six exits gives 40 stars, to Prudence's 45.
-export const sixPhotos = Array(6).fill(["Take the exit", "Take the photo"]).flat();
+// The buttons that photograph this many exits in a row. The first six give 40 stars, to
+// Prudence's 45.
+export const photos = (count) => Array(count).fill(["Take the exit", "Take the photo"]).flat();
 
 // Ann has 50 stars. Bo and Cy took those six photos.
 export const fromAnn = "/?road=66&c=dbqsvkmfdstbpmkhgcjtjt";
@@ -19,6 +20,7 @@ export async function sendChallenge(tab, name) {
 // These are trips as a link has them, with two bits for each exit.
 export const [annsTrip, bosTrip] = [0x0d5d5ff6, 0xfff];
 
+// This is written apart from the page's own code for links, so that it checks that code.
 export function linkFrom(name, trip = annsTrip) {
   const bytes = Buffer.alloc(8);
   const checksum = crc32(`66 ${trip} ${name}`);

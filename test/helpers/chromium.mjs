@@ -1,4 +1,5 @@
-// The scripts here do to a real Chromium what a page test can't, such as killing it.
+// The scripts in test/ do to a real Chromium what a page test can't, such as killing it. This
+// serves the built site to them, and works the browser.
 import { spawn, spawnSync } from "node:child_process";
 import { createHash } from "node:crypto";
 import { once } from "node:events";
@@ -46,7 +47,19 @@ export async function expectSoon(what, ask, expected) {
   }
 }
 
-// Browsers that are given the same profile share what's on disk. Motion is off, as in driver.tests.
+// A kill mustn't lose what was saved two seconds earlier. That's time enough for the page to write
+// to the disk, and far less than a browser takes by itself.
+export const waitUntilSafeFromAKill = () => sleep(2000);
+
+// Motion is off, so a screen stops changing soon after it's shown. This takes pictures until two
+// that are this many milliseconds apart are the same.
+export async function settledPicture(takePicture, pause) {
+  const picture = await takePicture();
+  await sleep(pause);
+  return picture === (await takePicture()) ? picture : settledPicture(takePicture, pause);
+}
+
+// Browsers that are given the same profile share what's on disk. Motion is off, as in page tests.
 export async function openBrowser(profile) {
   const flags = ["--headless", "--remote-debugging-pipe", "--disable-background-networking"];
   flags.push("--force-prefers-reduced-motion", `--user-data-dir=${join(profiles, profile)}`);
@@ -66,17 +79,25 @@ export async function openBrowser(profile) {
     running.delete(child);
   }
 
-  // A browser stands for its first tab too.
+  function kill() {
+    process.kill(-child.pid, "SIGKILL");
+    return exited();
+  }
+
+  // A browser stands for its first tab too. Each way to reopen it returns the new browser.
   return {
     ...(await openTab(send)),
     openTab: () => openTab(send),
-    kill() {
-      process.kill(-child.pid, "SIGKILL");
-      return exited();
+    kill,
+    async killAndReopen() {
+      await waitUntilSafeFromAKill();
+      await kill();
+      return openBrowser(profile);
     },
-    quit() {
+    async quitAndReopen() {
       send("Browser.close");
-      return exited();
+      await exited();
+      return openBrowser(profile);
     },
   };
 }
@@ -93,11 +114,22 @@ async function openTab(send) {
     `[...document.querySelectorAll("button:not([aria-disabled=true])")]
       .find((it) => it.innerText.trim() === "${label}")`;
   const waitFor = (label) => expectSoon(label, () => run(`!!${hasButton(label)}`), true);
+  const visit = (address) => tell("Page.navigate", { url: origin + address });
 
   return {
     run,
     waitFor,
-    visit: (address) => tell("Page.navigate", { url: origin + address }),
+    visit,
+    search: () => run("location.search"),
+
+    // The icon shares the page's storage but runs none of its code. So a script can change what's
+    // stored from there, and the page can't hear of that or save anything back.
+    async leavePage() {
+      await visit("/icon.svg");
+      await expectSoon("leaving the page", () => run("location.pathname"), "/icon.svg");
+    },
+    stored: () => run("JSON.stringify(localStorage)"),
+    restore: (stored) => run(`localStorage.clear(); Object.assign(localStorage, ${stored})`),
     texts: (selector) =>
       run(`[...document.querySelectorAll("${selector}")].map((it) => it.innerText).join(", ")`),
     async choose(...labels) {
