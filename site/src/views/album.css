@@ -1,6 +1,11 @@
 .album { background: var(--cream) }
 
-header { position: relative; height: clamp(16rem, 38dvh, 24rem); border-bottom: 6px solid #1f9a98 }
+header {
+  position: relative;
+  height: clamp(16rem, 38dvh, 24rem);
+  border-bottom: 6px solid var(--teal);
+}
+
 header .round { position: absolute; top: 0.7rem; left: 0.7rem; z-index: 1 }
 
 hgroup {
@@ -72,7 +77,7 @@ h2 { max-width: 100%; margin: 0; font-size: 1.15rem }
 .about { flex: 1; color: var(--faded-ink); font-size: 0.9rem }
 .total strong { font: 700 1.15rem var(--font-heading); white-space: nowrap }
 .yours h2, .yours strong { font-size: 1.6rem }
-.yours strong { color: #c8402f }
+.yours strong { color: var(--red) }
 
 .prints { gap: 1rem }
 .prints li { display: grid; align-content: start; padding: 0.5rem; rotate: -1.5deg }
@@ -88,6 +93,7 @@ h2 { max-width: 100%; margin: 0; font-size: 1.15rem }
 .actions { display: flex; flex-wrap: wrap; justify-content: center; gap: 0.6rem }
 .actions :global(button) { min-height: 2.9rem; padding-inline: 1.3rem; font-weight: 700 }
 
+/* The narrow layout (see style.css), which must agree with front_page.css. */
 @media (max-width: max(800px, 50em)) {
   .prints { grid-template-columns: repeat(3, minmax(0, 1fr)); gap: 0.6rem }
   .prints li { padding: 0.3rem }
@@ -96,4 +102,5 @@ h2 { max-width: 100%; margin: 0; font-size: 1.15rem }
   .total h2 { flex: 1 }
 }
 
+/* The tiny layout (see style.css). */
 @media (width < 20em) { .prints { grid-template-columns: repeat(2, minmax(0, 1fr)) } }

@@ -7,7 +7,7 @@
   justify-content: center;
   gap: 1rem clamp(0.7rem, 1.5vw, 1.5rem);
   padding: 1rem;
-  border-top: 6px solid #1f9a98;
+  border-top: 6px solid var(--teal);
   background: var(--ink);
   color: var(--cream);
 }
@@ -61,6 +61,7 @@
 
 @keyframes flash { from { opacity: 1 } }
 
+/* The stacked layout (see style.css), which must agree with instruments.css. */
 @media (max-width: max(900px, 56.25em)), (max-height: max(520px, 32.5em)) {
   .dashboard {
     grid-template: "card card" "film glovebox" / 1fr 1fr;
@@ -71,6 +72,7 @@
   .glovebox { gap: 0.3rem }
 }
 
+/* The phone layout (see style.css), which must agree with exit_card.css and instruments.css. */
 @media (max-width: max(560px, 35em)), (max-height: max(520px, 32.5em)) {
   .dashboard {
     grid-template: "card" "film" "glovebox" / minmax(0, 1fr);
@@ -83,7 +85,7 @@
   .aside { font-size: 1.05rem }
 }
 
-/* A phone on its side has the dashboard beside the road. */
+/* The sideways layout (see style.css). A phone on its side has the dashboard beside the road. */
 @media (max-height: max(520px, 32.5em)) and (min-width: max(600px, 37.5em)) {
   .drive { grid-template: auto 1fr / minmax(0, 1fr) 23rem }
 
@@ -92,7 +94,7 @@
     gap: 0.3rem;
     padding: 0.4rem;
     border-top: 0;
-    border-left: 6px solid #1f9a98;
+    border-left: 6px solid var(--teal);
   }
 }
 

@@ -59,11 +59,13 @@ li:last-child .possible { background: var(--gold) }
 
 .choices button[aria-disabled="true"] { opacity: 0.4 }
 
+/* The snug layout (see style.css). */
 @media (max-width: max(1150px, 71.875em)) {
   .clues { font-size: 0.85rem }
   .scale span { width: 1.05rem }
 }
 
+/* The phone layout (see style.css), which must agree with drive.css and instruments.css. */
 @media (max-width: max(560px, 35em)), (max-height: max(520px, 32.5em)) {
   header { gap: min(0.4rem, 2vw) }
   h2 { font-size: min(1rem, 3.9vw) }

@@ -8,7 +8,7 @@
   align-content: center;
   gap: 1.4rem;
   padding: 2rem 2.4rem;
-  border-right: 6px solid #1f9a98;
+  border-right: 6px solid var(--teal);
   background: var(--cream);
 }
 
@@ -17,7 +17,7 @@
 
 h1 {
   margin: 0 0 0.6rem;
-  color: #c8402f;
+  color: var(--red);
   font-size: clamp(2.2rem, 5.4vw, 4.2rem);
   font-weight: 800;
   line-height: 0.98;
@@ -61,15 +61,16 @@ nav a {
 
 .first-line { display: flex; justify-content: space-between; gap: 1rem }
 nav small { display: block; color: inherit; font-size: 0.8rem }
-nav a:hover { color: #c8402f }
+nav a:hover { color: var(--red) }
 nav button { margin-top: 0.3rem }
 
 .record ul { margin: 0; padding: 0; font-size: 0.92rem; list-style: none }
 .record li { margin: 0; padding: 0.4rem 0; border-top: 1px dashed #33222b44 }
 .record :global(bdi) { font-weight: 700 }
 
+/* The narrow layout (see style.css), which must agree with album.css. */
 @media (max-width: max(800px, 50em)) {
   .front { grid-template: minmax(14rem, 1fr) auto / minmax(0, 1fr) }
   .poster { position: relative; order: 0 }
-  .pitch { gap: 1rem; padding: 1.2rem; border-top: 6px solid #1f9a98; border-right: 0 }
+  .pitch { gap: 1rem; padding: 1.2rem; border-top: 6px solid var(--teal); border-right: 0 }
 }

@@ -79,6 +79,7 @@ ol, ul { margin: 0; padding: 0; list-style: none }
 .marker.photographed { width: 10px; height: 10px; background: var(--gold) }
 .you { width: 16px; height: 16px; border: 2px solid white }
 
+/* The stacked layout (see style.css), which must agree with drive.css. */
 @media (max-width: max(900px, 56.25em)), (max-height: max(520px, 32.5em)) {
   .film { gap: 0.3rem }
   .film ol { grid-template-columns: repeat(6, 1fr); gap: 0.35rem }
@@ -102,6 +103,7 @@ ol, ul { margin: 0; padding: 0; list-style: none }
   .notebook small { font-size: inherit }
 }
 
+/* The phone layout (see style.css), which must agree with drive.css and exit_card.css. */
 @media (max-width: max(560px, 35em)), (max-height: max(520px, 32.5em)) {
   .odometer {
     flex-direction: column;

@@ -26,7 +26,7 @@ li { display: flex; align-items: center; gap: 0.4rem; margin: 0 }
 .padding { background: #e9d9bd }
 .standard { height: 2px; background: var(--ink) }
 .photo { border: 2px solid var(--ink); border-radius: 50%; background: var(--gold) }
-.stop { width: 0.6rem; height: 0.6rem; border-radius: 50%; background: #1f9a98 }
+.stop { width: 0.6rem; height: 0.6rem; border-radius: 50%; background: var(--teal) }
 
 /* A friend's column is headed by their name, whose accents could pile up over the rows. */
 details :global(th:not(:has(button))) { overflow: clip }
