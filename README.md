@@ -1,173 +1,183 @@
 # Six Photos Left
 
-A take-it-or-leave-it road trip game, drawn on a 2D canvas. You have six exposures and forty miles of giant lobsters, leaning teapots and concrete dinosaurs. At each of 16 exits you get a boastful billboard and a blur on the horizon, and you take the exit or drive past for good. If you stop, you see what it's really worth, from 1 to 10 stars, and decide whether it deserves a picture. Your album is scored against sensible Aunt Prudence, and against the Old Trucker, who knows the whole road.
+Six Photos Left is a road trip game in a web page, about choosing without a second chance. You have six exposures and forty miles of giant lobsters, leaning teapots and concrete dinosaurs, and you try to bring home the best album.
 
-Use the two buttons, or the ← and → keys. `?` shows the rules. At the end you can see everything that you missed, save the album as a postcard, or copy a link that challenges a friend to beat your trip.
+## How it's played
 
-    stet run --watch    # serves it at http://127.0.0.1:8080
-    stet test --scripts # needs Node 22.15 or later, and Chromium
-    stet prove
-    stet release        # writes the site to site/dist, to be served at the top of a host
+A road has 16 exits, each with an attraction that's worth 1 to 10 stars. The car waits at each exit, and you get two clues:
 
-It's written in Stet, whose pages are experimental. It has been tried only in Chromium.
+- **The billboard exaggerates.** Each of five owners adds a fixed 0 to 6 stars, which is their habit. Habits are dealt afresh for each road, no two alike, and one stop gives an owner away.
+- **The view is hazy,** so an attraction can look up to three stars better or worse than it is.
 
-## What must always hold
+The dashboard shows which ratings fit both clues. You then drive past for good, or take the exit, see the truth, and decide whether it deserves a photo. **There's gas for only eight stops,** and the trip ends when the road, the film or the gas runs out. Choose with the two buttons or the ← and → keys, and press `?` for the rules.
 
-- A saved trip that can be read is never lost or turned back, whatever happens to another entry or in another tab. The one exception is a tab of the oldest version, as "Roads and trips" says.
+Your score is the stars in your photos, and the album compares it with two other drivers'. **Aunt Prudence** sees only what you could. She wants 8 stars at first and one fewer every ten miles, and takes anything rather than waste an exposure. **The Old Trucker** knows the whole road, so you can match him but never beat him.
+
+From the album you can see all that you missed, save a postcard, or copy a link that challenges a friend. Whoever opens it drives the same road, with you in their rear-view mirror.
+
+## Running it
+
+The game is written in Stet, whose pages are experimental, and has been tried only in Chromium. You need Node 22.15 or later, and the tests need Chromium.
+
+    stet run --watch     # serves it at http://127.0.0.1:8080
+    stet test --scripts  # runs the tests, and the scripts in test/
+    stet prove           # proves the claims
+    stet release         # writes the site to site/dist, to be served at the top of a host
+
+### An example trip
+
+Open http://127.0.0.1:8080/?road=66 and press "Hit the road". A road can be driven only once, so use a new private window to try it again.
+
+At exit 2, the Colonel's billboard says 8 and his duck looks like 3, so the dashboard says "So it's 2 to 6 stars". Press "Take the exit". The duck is worth only 2, so press "Save the film". Now you know that the Colonel adds 6, and when he claims 11 at exit 4, the dashboard says "So it must be 5 stars".
+
+Photograph these exits, with "Take the exit" and then "Take the photo", and "Drive past" the others.
+
+| Exit | 4 | 9 | 12 | 17 | 24 | 37 |
+|-|-|-|-|-|-|-|
+| Stars | 5 | 9 | 8 | 6 | 10 | 10 |
+
+That makes 48 stars, to Prudence's 45 and the Trucker's 53. The album says "You beat Aunt Prudence by 3 stars!"
+
+## Rules that must always hold
+
+There's no server, so everything is saved in the browser. A browser is *killed* when it's stopped with no chance to finish saving, as in a crash. A *friend* is someone whose challenge you've taken up.
+
+- Each photo uses exactly one exposure, and a passed attraction never returns.
+- Prudence sees only what you could. Everyone scores by your rules, so nobody beats the Old Trucker.
+- Until your trip is over, nothing shown about another driver depends on your exit or a later one, or gives the rating of an attraction that you didn't stop at. The one exception is the notice that a friend's second link differs from their first.
+- Every road keeps its attractions, clues and scores, and every saved trip, saved friend and sent link opens as it did.
+- While an undriven road can be won, which means that the Trucker outscores Prudence there, every road that the game picks can be.
+- A saved trip that can be read is never lost or turned back, whatever happens to another trip or in another tab. The one exception is under "Old versions".
 - What you've deleted stays deleted, and never displaces a trip begun since.
 - A kill loses no trip or friend that was saved two seconds earlier, and makes up none.
-- While an undriven road can be won, every road that the game picks can be.
-- Every road keeps its attractions, clues and scores, so a link or a saved trip always opens on the same road.
-- Every trip and friend that's been saved, and every link that's been sent, opens as it did.
-- Until your trip is over, nothing shown about another driver depends on the exit that you're at or a later one, or gives the rating of an attraction that you didn't stop at. The one exception is the notice that a friend's first trip stands.
-- A friend's score is what their trip earns by your rules, so it's never above the Old Trucker's.
-- No link ever changes a move of yours.
-- A top friend's score in the list of trips is the one that the album gives them on that road, and no other friend there has more.
-- Looking at the list of trips changes no trip, yours or a friend's.
+- No link changes a move of yours, and looking at the list of trips changes nobody's trip.
+- The list of trips gives a road's top friend the score that the album does, and no friend there has more.
 
-## Roads and trips
+## Other rules and limits
 
-- **The game picks roads that can be won.** That's an undriven road where the Old Trucker outscores Aunt Prudence, or any undriven road if none of those is left. A link opens any road, including the 20,999 of the 99,999 where she can only be tied. Once every road has been begun, the front page says so, and no new one is offered.
-- **The dashboard and Aunt Prudence don't use earlier billboards,** or that no two owners share a habit. That's a careful player's edge, and the rules dialog says so.
-- **The front page lists the four trips that were begun last.** While there are more, "Older trips" lists up to twenty more with each press, newest first. Coming Back to it lists four again.
-- **A damaged entry in the logbook costs only its own trip.** The page says how many were lost, or that earlier trips couldn't be read if the text as a whole is unreadable, until the logbook is next saved.
-  - A lost road can be driven afresh, though the player may remember it.
-  - Text that isn't JSON, such as one that was cut short, is unreadable as a whole, even where some of its entries are intact.
-  - Damaged text is copied to "logbook.unread" before it's replaced, though the page can't bring it back.
+### Roads and trips
+
+- **The game picks only undriven roads.** Once all 99,999 have been begun, the front page says so and offers no more. A link opens any road, including the 20,999 where Prudence can only be tied.
+- **A road is driven once.** Every move is saved, and opening the road again carries on or shows its album. Nothing stops you from deleting the browser's data, or from working a road out from its number.
+- **A careful player has an edge.** Neither the dashboard nor Prudence uses earlier billboards, or that no two owners share a habit. She doesn't count cards, or ease up because she has film to spare. The view stays blurred even when only one rating fits.
+- **The front page lists the four trips that were begun last,** newest first. Each press of "Older trips" adds up to twenty, until you leave that page.
+- **The front page gives your record** against Prudence, and against each friend on the roads that you share. Each finished trip counts once, and anyone with nothing counted is left out. Equal scores are a tie, even if both are perfect.
+
+### Friends
+
+- **A challenge is a link with the road, your name and your finished trip.** The last two are a run of letters whose length depends only on the name. That hides them from a glance, but isn't secret, and doesn't prove who sent it. If the browser won't copy the link, the page shows it.
+- **A name is 1 to 12 characters,** once spaces at its ends are dropped. A flag, or a letter with its accents, counts as one. The page remembers the name that you last sent.
+- **A friend joins at once on a road that you've begun.** On an undriven road, only the link that's open when you hit the road joins. Once their trip is saved, the address becomes the road's plain one. A link does the same after a kill as after a normal quit.
+- **A challenge is unreadable** if it's cut short or changed, or isn't a finished trip within the rules. The page says so, and opens the road without it. A link that's cut before its `&c` is just a link to a road.
+- **Your own link adds nobody,** if it has your trip and your latest name. One that you sent under an older name adds that name as a friend.
+- **A road keeps any number of friends, and none can be removed.** They're known by their exact names, so "ann" isn't "Ann", and a name may look blank or be "Prudence". They're listed by name, without regard to case or accents.
+- **A friend's first trip on a road stands.** If a later link differs, the page says so at once, even mid-trip, and until your next move. It never says where they differ.
+- **The mirror shows Prudence and then each friend,** as they were after the exit that you last left. It gives what they did there, their photos left, and their stars where you stopped too. Their other photos count as unseen, and the dashboard's clues take nothing from it. A car's color goes by its place in the list.
+- **The album puts friends between Prudence and the Trucker.** Each has a line under the headline, photos, a total, a row in the chart, and a column that the table can't be sorted by. The headline and the postcard leave them out.
+- **Each finished road in the list of trips names its top friend,** if it has any friends, whether or not they beat you. Two who tie are both named. Of more, the first is named and the others are counted. The line keeps up with other tabs.
+
+### Saving
+
+Your own trips are saved in one text, the *logbook*, which has an entry for each road. Each friend's trip is an entry that's saved apart. Every tab also remembers both, so if they're damaged or written over, its next move saves them again.
+
+- **The game plays on when storage is full,** and warns that a reload will lose the latest moves. Once there's room, the next move saves all your trips and friends, and keeps what other tabs have saved. A name or a choice of sound that can't be saved gets no warning, so your own link may then add you as a friend.
+- **When two tabs differ, what was saved stands.** That goes for a friend's trip and for your moves on a road, even if those agree as far as the saved ones go. If two tabs save within a few milliseconds, one's move may be written over. That tab then warns, and its next move saves both.
+- **A damaged entry costs only its own trip.** The page says how many of yours were lost until the logbook is next saved, and how many friends' until your next move. You can drive a lost road afresh, and a friend's link brings their trip back.
+  - A logbook that isn't JSON, such as one that was cut short, is unreadable as a whole, and the page says so.
   - Of two entries for one road, the first stands unless the second carries on from it. The other counts as lost.
-- **The game plays on when storage is full,** and warns above the screen that a reload will lose the latest moves. Once there's room, the next move saves them all, and keeps what other tabs have saved. If two tabs moved on the same road, the trip that was saved stands, even if their moves agree as far as it goes. A failure to save the choice of sound gets no warning.
-- **If two tabs save within a few milliseconds, one's move may be written over.** That tab then warns, which is taken to be enough, and its next move saves both.
-- **Moves in a tab that's been left open from the oldest version may be lost.** That version kept the logbook elsewhere, which is read only until this one has saved.
-- **An open tab remembers its trips.** If they're damaged or written over in storage, its next move saves them again.
-- **Deleting the browser's data makes every tab forget its trips and friends,** even one that sleeps until another has begun a new trip. Each new logbook is saved beside a random mark, and a tab takes the data as deleted once the logbook or a mark that it has seen is gone. A logbook from an earlier version has no mark, and counts as deleted once a marked one takes its place.
-  - So damage that removes the logbook or its mark counts as deletion. The tab then keeps just what's in storage, and drops its unsaved moves and friends without a warning.
-  - A tab that's still running an earlier version neither makes marks nor looks for them, so deletion can be missed while one is open.
+  - Damaged text is copied to "logbook.unread" before it's replaced, though the page can't bring it back. A move or a new friend does that to each friend's damaged entry.
+- **Deleting the browser's data makes every tab forget its trips and friends,** even one that was asleep. Each new logbook is saved beside a random *mark*, and a tab takes the data as deleted once the logbook, or a mark that it has seen, is gone. So damage that removes either counts as deletion too. The tab then keeps just what's in storage, and drops the rest without a warning.
 
-## Friends
+### Old versions
 
-- **"Challenge a friend" asks your name, and remembers it.** A name is 1 to 12 characters once spaces at its ends are dropped. A character is what a reader would count as one, such as a flag or a letter with its accents. If the browser won't copy the link, it's shown.
-- **A name keeps to one line, and leaves the words around it alone.** A run of line breaks shows as one space, and Unicode's embeddings, overrides and isolates are left out, in the copied message too. Accents that pile beyond the line are cut off. A name that's too wide for its place ends in "…", except that the chart squeezes it and the table scrolls. The link and the saved trip keep the exact name.
-- **The link has the road, your name and your finished trip,** and needs no server. The name and the trip are a run of letters, whose length depends only on the name. That hides them from a glance, but not from someone who reads this code, and a link doesn't prove who sent it.
-- **A friend joins when you hit the road,** or at once on a road that you've begun or finished. On an undriven road, only the link that's open when you hit the road joins. A challenge that's cut short or changed, or isn't a finished trip within the rules, is said to be unreadable, and the road opens without it. A link that's cut before its `&c` is just a link to a road.
-- **A road keeps any number of friends, with one trip each.** They're known by their exact names, so "ann" isn't "Ann", and names may look alike, look blank or be "Prudence". They're listed in order of name, without regard to case or accents. No friend can be removed.
-  - A link does the same after the browser was killed as after a normal quit.
-  - The first trip stands, and if a later link differs, the page says so until your next move. It's been decided that it does so at once, even mid-trip when the two differ only on the road ahead. It never says where they differ.
-  - A link with your own trip and the name that you last sent a challenge under adds nobody. It's been decided that only that latest name is your own. So if you change it and then open one of your older links, the old name joins as a friend.
-  - Once a friend's trip is saved, the address becomes the road's plain one.
-- **Friends' trips are saved as safely as yours.** Full storage raises the same warning, and the next move saves them. If two tabs took different trips for one friend, the one that was saved stands. An open tab remembers them as it does yours. A failure to save your name gets no warning, so your own link can then add you as a friend.
-- **Damage to a friend's trip costs no other trip,** and damage to yours costs no friend's. The page says how many were damaged, until your next move. A move or a new friend copies each to "logbook.unread" and removes it, so a reload after that doesn't say it again. The friend's link brings the trip back.
-- **The rear-view mirror shows Prudence and then each friend,** as they were when they'd left the exit that you last left. It gives what they did there, their photos left, and their stars at attractions where you stopped too. Their other photos are counted as unseen. It has room of its own above the road, and scrolls if there are too many drivers to fit. A car's color goes by its place in the list. The dashboard's clues take nothing from it.
-- **The album has each friend between Prudence and the Trucker,** with photos, a total, a row in the chart and a column in the table. Each gets a line under the headline. The table can't be sorted by a friend's column. The headline and the postcard leave friends out.
-- **Each finished road in the list of trips names its top friend,** on a second, smaller line of its link, whether or not they beat you. Two who tie are both named. Of three or more, the first in order of name is named, and the others are counted. Prudence and the Trucker aren't friends, and a road with no friends has no such line. It keeps up with other tabs.
-- **A road that's under way names no friends in the list,** since who's top can depend on the road ahead.
-- **The front page gives your record** against Prudence, and against each friend over the roads that you share. Only trips that you've finished count, each once, and anyone with nothing counted is left out. Equal scores are a tie, even for a perfect album.
+- **The oldest version of the page kept the logbook in another place,** which is read only while today's has none that can be read. So moves may be lost in a tab that's still running that version.
+- **Versions from before marks neither make them nor look for them,** so a deletion can be missed while one is open. An unmarked logbook counts as deleted once a marked one takes its place.
 
-## The screens
+### The screens
 
-- **No screen runs off either side,** from 320 pixels wide, with the browser's font at any size from 16 to 24. A larger font gets the layout of a smaller window. The album's table scrolls sideways within itself.
-- **The odometer may overlap an attraction,** as on a small phone.
+- **No screen runs off either side,** from 320 pixels wide, with the browser's font at any size from 16 to 24. A larger font gets the layout of a smaller window. The album's table and a crowded mirror scroll within themselves.
+- **The notices and the mirror have room of their own,** above the road. The odometer may overlap an attraction on a small phone.
+- **A name keeps to one line, and leaves the words around it alone.** A run of line breaks shows as one space, and characters that override, embed or isolate the direction of text are left out, in the copied message too. Accents that pile beyond the line are cut off. A name that's too wide ends in "…", except that the chart squeezes it and the table scrolls. The link and the saved trip keep the exact name.
 - **High-contrast themes aren't catered for.**
 
-## Choices that the brief left open
+## What's proved
 
-- **There's gas for eight stops.** If stopping were free, you'd take every exit and the billboards wouldn't matter. A trip ends when the road, the film or the gas runs out.
-- **Each of five owners adds a fixed 0 to 6 stars** to their billboards. The habits are dealt afresh for each road, no two alike, and one stop gives an owner away.
-- **The haze is worth up to three stars either way.** The dashboard works out which ratings fit both clues. Sometimes only one does, though the picture stays blurred.
-- **The car waits at each exit,** so there's no clock to beat.
-- **Aunt Prudence wants 8 stars, and one fewer every ten miles.** She takes anything rather than waste an exposure. She doesn't count cards or ease up because she has film to spare, so on most roads she can be beaten.
-- **A road is driven once.** Every move is saved in the browser, and opening that road again carries on from there or shows its album, even if the browser was killed. Nothing stops someone from clearing that storage, or from working the road out from its number.
+These hold for every road and every sequence of moves. The names beside them have the claims. No proof says what a screen shows, or that the page gives these functions the right road and moves.
 
-## The rules, and how they're checked
-
-These are proved for every road and every sequence of moves, apart from the parts that are marked as only tested. The claims are in site/src/rules.
-
-| Rule | Where |
+| Proved of the game | Where |
 |-|-|
-| Each photo uses exactly one of the six exposures, and nothing else uses film. It scores what its attraction is really worth. | `Trip`, `Trip.make`, `Trip.score` |
-| No move goes back. A photo is of an attraction that the driver stopped at, none is photographed twice, and there are at most eight stops. | `Trip`, `Trip.make` |
+| Each photo uses one of the six exposures, nothing else uses any, and it scores its attraction's true worth. | `Trip.make`, `Trip.score` |
+| No move goes back or undoes a saved one. Each photo is of a different stop, and there are at most eight stops. | `Trip`, `growing_never_turns_back` |
 | Both choices are open until the road, the film or the gas runs out, and the trip ends then. | `Trip.allows`, `Trip.is_over` |
-| A billboard says the truth plus its owner's habit, and an attraction looks like the truth plus its haze, kept from 1 to 10. A habit is learned only by stopping at one of that owner's attractions, and is then right. | `Road.sighting`, `Trip.habit_learned` |
-| The dashboard's range always holds the truth. It holds just the ratings that fit this exit's billboard and looks, and the owner's habit if that's been learned. | `Trip.outlook`, `Outlook.range` |
-| What a driver knows at an exit doesn't depend on the road ahead, or on the worth of anything that they haven't stopped at, beyond this exit's two clues. | `outlook_keeps_secrets` |
-| The rival never peeks. Whether she takes an exit depends only on the clues so far and on what she found at her earlier stops. Whether she takes the photo depends only on those and on what she finds there. | `never_peeks`, `rival.drive` |
-| Her standard is 8 stars, and one fewer every ten miles, or 1 once she has no exit to spare. It never rises. | `standards_fall_with_the_miles`, `standards_only_fall` |
-| She stops where the middle of the range meets her standard, or is half a star short and she has gas to spare. She photographs what meets it, and settles for less only when short of gas. Her trip always ends, with six photos. | `rival.choose`, `rival.drive` |
-| The all-knowing score is never below yours or the rival's, and comes from a trip that keeps the same rules. | `is_never_beaten`, `Results`, `trucker.drive` |
-| Apart from friends', the trips that the album compares are the one that your moves make, the rival's and the trucker's. Who won, and by how much, agrees with their scores. | `Results.new`, `Results.standing` |
-| The figures for the chart and the table give each exit's billboard and stars, what each driver did there, and the rival's standard there. An exit that a driver never reached is neither passed nor stopped at. | `recaps` |
-| The mirror's figures give each driver as of the exit that you last left: what they did there, their photos left, their stars where you stopped too, and how many other photos they have. | `glimpse_of` |
-| Those figures don't depend on what anyone does at your exit or later, and use only the ratings of your own earlier stops. Prudence's don't depend on the attractions still to come. That the mirror shows just these figures is only tested. | `mirror_keeps_secrets`, `rival_tells_nothing_ahead` |
-| A challenge is a finished trip within the rules, and a link is read only if it's exactly the one for such a trip on that road. Both are checked on every call. That every finished trip makes a link that reads back is only tested. | `Challenge`, `challenge_from`, `read_code` |
-| A friend's trip in the album is driven again by your rules, and its score is never above the Old Trucker's. | `Results`, `Results.new`, `Challenge.trip` |
-| A friend joins unless that name already has a trip on the road, or the challenge is your own. Joining changes no other friend's trip. Knowing which challenge is your own is only tested. | `Roster`, `Roster.join`, `Roster.overrules` |
-| When a tab catches up with storage that hasn't been cleared, it gets every friend's trip that's saved, and keeps its other friends. A road lists just its own friends. Their order is only tested. | `Roster.catch_up`, `Roster.on_road` |
-| A friend's entry reads back as it was saved. Whatever else is damaged, each friend whose entry can be read stays on their road, and each other entry is listed as damaged. That each is then given the trip in their entry is only tested. | `text_of`, `read_entries` |
-| Your record counts wins, ties and losses on the roads that you've finished. Against Prudence that's all of them, and against a friend it's those that you share. Anyone with nothing counted is left out. | `record_against_rival`, `records_against` |
-| A road with friends has a top friend once your trip on it is over, and not before. It's the friend with the most stars in the album, or all who tie for that, in the album's order and with the album's score. The line's wording is only tested. | `top_friends` |
-| The road that's picked is undriven, and one is picked unless all have been begun. If the Old Trucker outscores the rival on any undriven road, he does on the one that's picked. That both buttons use this pick is only tested. | `pick_road`, `can_be_won`, `trucker.score` |
-| A new road starts with no moves. Recording a move only adds it to the end of its own road's list. | `Logbook`, `Logbook.begin`, `Logbook.record` |
-| When a tab catches up with storage that hasn't been cleared, it gets every saved trip in full. If another tab has saved a move on a road, that trip stands, and this tab's unsaved moves there are dropped. On every other road it keeps its own moves. | `Journal`, `Journal.catch_up` |
-| A logbook that the page has saved reads back as it was. In a damaged one, each road with a readable entry keeps the moves of one such entry. Finding those entries, choosing between two for one road, counting the lost ones and reading an earlier version's logbook are only tested. | `read`, `book_of` |
-| Adding moves to a saved trip keeps every photo and stop so far, never goes back, and gains nothing at an exit that was passed. | `replay`, `more_moves_never_go_back`, `growing_never_turns_back` |
+| The clues are the truth plus the habit or the haze, with looks kept from 1 to 10. Only a stop teaches a habit, and teaches it rightly. | `Road.sighting`, `Trip.habit_learned` |
+| The dashboard's range is just the ratings that fit the clues and any learned habit, and holds the truth. | `Trip.outlook`, `Outlook.range` |
+| What a driver knows, and what Prudence chooses, depend only on the clues so far and their own stops. | `outlook_keeps_secrets`, `never_peeks` |
+| Her standard is 8 stars and one fewer every ten miles, or 1 once she has no exit to spare. It never rises. | `standards_fall_with_the_miles`, `standards_only_fall` |
+| She stops where the middle of the range meets it, or is half a star short and she has gas to spare. She photographs what meets it, settles for less only when short of gas, and ends with six photos. | `rival.choose`, `rival.drive` |
+| The album compares the trip that your moves make with the other drivers', who all keep your rules. The Trucker's score is never below another's, and the result against Prudence agrees with the scores. | `Results`, `Results.standing`, `is_never_beaten` |
+| The figures for the chart and the table are true to each exit and each driver. | `recaps` |
+| The mirror's figures are each driver's as of the exit that you last left. They depend on nothing that's done later, and use only the ratings of your earlier stops. Prudence's don't depend on the road ahead. | `glimpse_of`, `mirror_keeps_secrets`, `rival_tells_nothing_ahead` |
+| The scene is given an attraction's worth only where you've stopped, and any other is to be drawn blurred. An album's photos are of its own exits, in order, with their true ratings. | `sites_near`, `Site.appearance`, `photos_of` |
+| An undriven road is picked unless there's none, and it can be won if any undriven road can. | `pick_road` |
+| A friend joins unless that name has a trip on the road, or the challenge is the one given as yours. No other friend's trip changes, and a road lists just its own friends. | `Roster.join`, `Roster.on_road` |
+| Your record counts just your finished roads. A road's top friends are those with the most stars in its album, and there are none until your trip is over. | `record_against_rival`, `records_against`, `top_friends` |
+| A new road starts with no moves, and a move is only added to the end of its own road's. | `Logbook.begin`, `Logbook.record` |
+| Unless the data was deleted, a tab that catches up with storage gets every saved trip and friend. It keeps its other friends, and its unsaved moves except on a road where another tab has saved one. | `Journal.catch_up`, `Roster.catch_up` |
+| A logbook or a friend's entry reads back as it was saved. Once a damaged logbook's readable entries are found, each of their roads keeps one. A friend whose entry can be read stays on their road, and other entries are listed as damaged. | `read_logbook`, `text_of`, `book_of`, `read_entries` |
 
-These are proved in site/src/art, of what the drawing code is asked to draw:
+The next proofs rest on Stet's experimental model of a page. They don't say that anything does get saved, and can't stop two tabs from saving at once.
 
-| Rule | Where |
+| Proved of the page | Where |
 |-|-|
-| The scene is given an attraction's worth only where you've stopped. Any other is to be drawn blurred, and only as good as it looks. | `sites_near`, `Site.appearance` |
-| An album's photos are of its own exits, in order, with their true ratings. | `photos_of` |
-| A billboard is written with its owner, title and boast, an exit sign with its mile, the postcard with its scores, and a photo on it with its caption. Their wording, and that the postcard has your photos, are only tested. This rests on Stet's experimental model of a page. | `draw_billboard`, `draw_exit_sign`, `postcard.draw`, `draw_print` |
+| A save keeps in full every trip that it has just read from the logbook, and leaves the logbook alone if it finds that it has changed since. Copying damaged text never writes over the logbook, and marking writes only marks. | `save_own_trips`, `set_aside`, `mark_if_new` |
+| Saving a friend fills only that friend's key, while it's empty. An entry is removed only after it was found unreadable. | `add_entry`, `remove_if_damaged` |
+| A billboard is written with its owner, title and boast, an exit sign with its mile, the postcard with its scores, and a photo on it with its caption. | `draw_billboard`, `draw_exit_sign`, `postcard.draw`, `draw_print` |
 
-These are proved in site/src/travels.stet and friends.stet, and rest on the same model:
+The compiler also checks that the page writes to storage only in those ways, or to mute the sound or remember your name. It checks that taking up a link makes no move and writes only to save friends or remove their damaged entries, and that the list of trips writes nothing.
 
-| Rule | Where |
-|-|-|
-| A save keeps, in full, every trip that it has just read from the logbook, and leaves the logbook alone if it finds that it has changed since. Copying damaged text aside never writes over the logbook, and marking a new logbook writes only marks. | `save`, `set_aside`, `mark_new_logbook` |
-| Saving a friend's trip only fills that friend's own key, while it's empty. An entry is removed only after it was found unreadable. That a copy of it is kept, and that nothing else is removed with it, are only tested. | `add_entry`, `remove_if_damaged` |
+Two rules are checked on every call. A challenge is a finished trip within the rules (`Challenge`), and a link is read only if it's exactly the one for such a trip on that road (`read_code`).
 
-The compiler also checks these:
+## What's only tested
 
-- The page writes to the browser's storage only in those ways, or to mute the sound or remember your name.
-- Taking up a link makes no move, and writes only to save friends or remove their damaged entries.
-- The list of trips writes nothing.
+None of these is proved. The page's tests read back what it shows, mostly on road 66, and the scripts in test/ kill, freeze and fill a real Chromium, and reset its graphics.
 
-### Where the proofs stop
-
-No proof says what a view shows or which pixels get painted, or that the page passes the rules the right road and moves. Nor does one say that a move or a friend does get saved, or that muting and remembering your name leave the logbook alone.
-
-The proofs also take storage as the page finds it:
-
-- A browser has no lock on its storage, so if two tabs save within a few milliseconds, no proof stops one from writing over the other.
-- What a killed browser lost comes back a moment after the page opens, and a link waits for that. The page knows that moment because Stet reads a file only after it, which Stet doesn't promise, so a script tests it.
-
-These are only tested:
-
-- The deal uses no card more often than the deck holds it, and each road is dealt as it always has been. Both are tried on all 99,999 roads.
-- A tab forgets its trips and friends when storage has been cleared, and only then. That includes a tab that slept through it, which is also tried in a real Chromium.
-- The table's words, such as "Trip over" at an exit that a driver never reached.
-- Parked or waiting at an exit, the odometer gives that exit's number. It's read at all 16.
-- The wording of the signs, the warnings and the album's remarks. The warnings are tried with every mix of exits, gas and film.
-- All that the page shows and does, mostly on road 66. Tests in Chromium read back the clues, the dashboard, the album and the table. They try double clicks, held keys, reloads, two tabs, full or damaged storage, a logbook from an earlier version, and windows from 320 pixels wide.
-- Each button that saves anything keeps all of 300 earlier trips, and a new road keeps their unsaved moves. Three tabs that share full storage are compared with a plain model.
-- A trip outlasts a killed browser and a spell of full storage, and every screen is painted again after a reset of the graphics. The scripts in test/ do all three to a real Chromium.
-- Sending and taking up a challenge, the mirror, and friends in the album and the record, including with full or damaged storage and three tabs. Links are cut at every length, and changed at every letter. The mirror is tried with 4 and 40 friends, and the chart with 150.
-- Every screen's width in a real Chromium, at font sizes 16, 20 and 24, wherever a layout is at its narrowest.
-- Odd names, on every screen that shows one. In a real Chromium the letters have to run forwards, and all but the name's own lines have to look as they do with "Ann". Ordinary accents aren't cut off, in the fonts that the tests' machine has.
-- The top friend's line: with ties, on older roads and one that's under way, with a second tab or full storage, and at 320 pixels wide.
-- Friends outlast a real Chromium that's killed or full, and the link is shown when it refuses to copy.
-- Links after a kill: your own, a known friend's, their second and a new friend's, with more or less lost and a slow disk. A new friend's is also tried with four tabs that open together.
-- What's on the canvases, by sample pixels. An attraction has no hard edge from the highway, and is sharp and in its true condition once you park. The saved postcard has the photos of your own album. The chart has the rival's standard, including on road 227, where she runs short of exits.
+- **The deal.** On all 99,999 roads, no card is dealt more often than the deck holds it, and the road is as it always has been.
+- **All that the page shows and does.** That includes its wording, the odometer, the order of friends, that the mirror shows just its figures, and that both buttons for a new road use the proved pick.
+- **Links.** Every finished trip makes a link that reads back, and the page knows which challenge is your own. Links are cut at every length, and changed at every letter.
+- **That moves and friends get saved,** through reloads, full storage, several tabs and a kill, and that muting and remembering your name leave the logbook alone.
+- **Damage.** The tests cover finding a logbook's readable entries, choosing between two for one road, counting the lost ones, and reading an old version's logbook. They also cover giving each friend the trip in their entry, copying a damaged entry, and removing nothing else with it.
+- **Deletion.** A tab forgets its trips and friends when the data is deleted, even if it's asleep, and only then.
+- **Links after a kill.** What a kill took comes back a moment after the page opens, and a link waits for that. Stet doesn't promise the sign that the page goes by, so test/links_after_a_kill.mjs fails if it changes.
+- **Layout and names.** Each screen is tried where each layout is narrowest, at font sizes 16, 20 and 24, and with odd names in the fonts of the tests' machine. The mirror is tried with 40 friends, and the chart with 150.
+- **The canvases,** by sample pixels. An attraction is blurred until you park, the postcard has your own photos, and the chart has Prudence's standard.
 
 The artwork and the placing of text on the canvases were checked only by eye. The sounds run in the tests, but nobody has listened to them.
 
 ## The code
 
-| In site/src | |
+| Where | What it has |
 |-|-|
-| rules/ | The deck, a trip, the two other drivers, the pick of a new road, and the logbook with how it's read and merged. Also the mirror's glimpses, challenges and their links, the roster of friends, a road's top friends and the record. It has no vars or views. |
-| art/ | Everything that's drawn on a canvas. There are no picture files, apart from the tab's icon. |
-| views/ | The front page, the drive, the album and the notices above them. |
-| travels.stet, friends.stet | Saving your trips and your friends', noticing a deletion, waiting out a kill, and the address. |
-| words.stet, sound.stet | The sentences, and the tones. |
+| site/src/app.stet | It chooses the screen. |
+| site/src/rules/ | These are the rules, with no vars or views. A `Challenge` is a trip as it's sent and saved, and a `Friend` is that trip driven on the road. |
+| site/src/state/ | This is what the page knows and saves, as listed below. |
+| site/src/views/ | These are the front page, the drive, the album and the notices. site/style.css lists their layouts. |
+| site/src/art/ | This draws all that's on a canvas. The tab's icon is the only picture file. |
+| site/src/words.stet, sound.stet | These make the sentences and the tones. |
+| site/src/testing/ | These are the tests' helpers. The tests are in .tests files beside their subjects. |
+| test/ | These are the scripts for a real Chromium, with their helpers in test/helpers/. |
 
-The page uses Stet's look, icons, dialog, shortcuts, toasts and extra/data_table. The warning about saving isn't a toast or Stet's own notice, since those float over the choices. The chart is drawn by hand, since this copy of Stet has no part for charts. The mirror and the record are short lists of sentences with nothing to sort, so they aren't data tables, and each driver has a car in place of Stet's avatar.
+Each file in site/src/state has one job, and imports only files that are listed above it.
+
+| File | Its job |
+|-|-|
+| address.stet | It reads and changes the address. |
+| own_name.stet | It remembers your name. |
+| damage.stet | It copies damaged text aside. |
+| own_trips.stet, friends_trips.stet | They hold this tab's trips, and read and write them. |
+| deletion.stet | It makes the marks, and tells when the data has been deleted. |
+| saving.stet | It keeps the tab in step with storage and other tabs. |
+| recovery.stet | It waits for what a kill took to come back. |
+| links.stet | It takes up the challenge in the address. |
+| travels.stet | It sets out on a road, and makes a move. |
+
+The page uses Stet's look, icons, dialog, shortcuts, toasts and extra/data_table. The warning about saving isn't a toast or Stet's own notice, since those float over the choices. The chart is drawn by hand, since this copy of Stet has no part for charts. The mirror and the record are short lists with nothing to sort, so they aren't data tables, and each driver has a car in place of Stet's avatar.

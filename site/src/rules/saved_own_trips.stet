@@ -12,7 +12,7 @@ pub data Reading { book: Logbook, loss: Loss }
 
 pub fn intact(take book: Logbook) -> Reading { Reading { book, loss: :nothing } }
 
-// `inherited` is what an earlier version of the page kept. It stands in while there's no `text`, or
+// `inherited` is what the oldest version of the page kept. It stands in while there's no `text`, or
 // none that can be read.
 pub fn read_logbook(text: Text?, inherited: Text?) -> Reading {
   // What the page has saved reads back as it was.

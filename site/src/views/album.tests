@@ -6,6 +6,7 @@ import ../testing/tabs {
 
 with test_tabs
 
+// This is the example trip in README.md.
 test "a whole trip ends in an album, with all three scores" {
   set_time_limit(3m)
   tab = start_road_66()
